@@ -1,0 +1,51 @@
+// A slow, plain model of a ranking, for small numbers. It calls none of the package's functions.
+import whyrank { Better, Criterion, Item, Ranking, Ties }
+
+// The numbers are small so that ties, and several crossings at one weight, are common.
+pub type Attribute = Int where -3 <= it <= 3
+pub type Weight = Int where 0 <= it <= 4
+
+pub data Column { weight: Weight, better: Better }
+pub data Row { attributes: [Attribute; 3] }
+
+// What the tests generate.
+pub data World { columns: [Column; 3], rows: List<Row>, ties: Ties } where rows.size <= 7
+
+pub data Model { criteria: List<Criterion>, items: List<Item>, ties: Ties }
+
+pub fn World.model(self) -> Model {
+  criteria = List.filled_by(3, at => Criterion {
+    name: "criterion {at}",
+    weight: @columns[at].weight,
+    better: @columns[at].better,
+  })
+
+  items = List.filled_by(@rows.size, at => Item {
+    name: "item {at}",
+    attributes: @rows[at].attributes.map(attribute => Int(attribute)),
+  })
+
+  Model { criteria, items, ties: @ties }
+}
+
+pub fn Model.ranking(self) -> Ranking { Ranking.new(@criteria, @items, @ties) }
+
+pub fn Model.score(self, item: Int) -> Int {
+  var total = 0
+  for at, criterion in @criteria {
+    points = criterion.weight * @items[item].attributes[at]
+    total += if criterion.better is :higher { points } else { -points }
+  }
+
+  total
+}
+
+pub fn Model.position(self, item: Int) -> Int {
+  scores = List.filled_by(@items.size, at => @score(at))
+  higher = scores.count(score => score > scores[item])
+  match @ties {
+    :listed_first => higher + scores[..item].count(score => score == scores[item]) + 1
+    :share_better => higher + 1
+    :share_worse => scores.count(score => score >= scores[item])
+  }
+}

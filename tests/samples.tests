@@ -1,0 +1,34 @@
+// Rankings that several tests use.
+import whyrank { Criterion, Item, Ranking, Ties }
+
+// The scores are Harbor 25, Garden 21, Loft 14 and Cellar 5.
+pub fn flats() -> Ranking {
+  criteria = [
+    Criterion { name: "space", weight: 3 },
+    Criterion { name: "light", weight: 2 },
+    Criterion { name: "rent", weight: 1, better: :lower },
+  ]
+
+  items = [
+    Item { name: "Loft", attributes: [2, 9, 10] },
+    Item { name: "Harbor", attributes: [8, 5, 9] },
+    Item { name: "Cellar", attributes: [4, 1, 9] },
+    Item { name: "Garden", attributes: [5, 6, 6] },
+  ]
+
+  Ranking.new(criteria, items)
+}
+
+// Has the criteria x and y, and items that are called a, b, c and so on.
+pub fn plane(weights: (Int, Int), points: [(Int, Int)], ties: Ties = :listed_first) -> Ranking {
+  criteria = [
+    Criterion { name: "x", weight: weights.0 },
+    Criterion { name: "y", weight: weights.1 },
+  ]
+  items = List.filled_by(points.size, at => Item {
+    name: "abcdefgh"[at..at + 1],
+    attributes: [points[at].0, points[at].1],
+  })
+
+  Ranking.new(criteria, items, ties)
+}
