@@ -6,6 +6,8 @@
 
 pub module
 
+part src/explain
+
 import big { Integer }
 
 // Whether more of something is better, as with a rating, or worse, as with a price.

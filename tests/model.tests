@@ -49,3 +49,15 @@ pub fn Model.position(self, item: Int) -> Int {
     :share_worse => scores.count(score => score >= scores[item])
   }
 }
+
+// Counts the criteria on which one item is strictly better than another.
+pub fn Model.wins(self, item: Int, other: Int) -> Int {
+  var wins = 0
+  for at, criterion in @criteria {
+    (ours, theirs) = (@items[item].attributes[at], @items[other].attributes[at])
+    if criterion.better is :higher and ours > theirs { wins += 1 }
+    if criterion.better is :lower and ours < theirs { wins += 1 }
+  }
+
+  wins
+}
