@@ -6,9 +6,12 @@
 
 pub module
 
-part src/explain
+part src/explain, src/sweep
 
 import big { Integer }
+import ./src/fraction
+
+pub type Fraction = fraction.Fraction
 
 // Whether more of something is better, as with a rating, or worse, as with a price.
 pub table Better | sign: Int {
@@ -35,6 +38,7 @@ pub type Problem =
   | negative_weight(Text)
   | wrong_attribute_count(Text)
   | unknown_item(Text)
+  | unknown_criterion(Text)
 
 Problem is Shown {
   fn text(self) -> Text {
@@ -45,6 +49,7 @@ Problem is Shown {
       :negative_weight(name) => "the weight of {name} can't be negative"
       :wrong_attribute_count(name) => "{name} needs exactly one attribute for each criterion"
       :unknown_item(name) => "there's no item called {name}"
+      :unknown_criterion(name) => "there's no criterion called {name}"
     }
   }
 }
@@ -181,6 +186,10 @@ fn Ties.favors(self, rival: Int, item: Int) -> Bool {
 
 fn Ranking.item_index(self, name: Str) -> Size fails Problem {
   @items.find_where(item => item.name == name) else fail :unknown_item(name)
+}
+
+fn Ranking.criterion_index(self, name: Str) -> Size fails Problem {
+  @criteria.find_where(criterion => criterion.name == name) else fail :unknown_criterion(name)
 }
 
 fn Ranking.is_ahead(self, rival: Size, item: Size) -> Bool {

@@ -61,3 +61,12 @@ pub fn Model.wins(self, item: Int, other: Int) -> Int {
 
   wins
 }
+
+// Gives one criterion the weight top / bottom. To keep to whole numbers, it multiplies every weight
+// by bottom, which doesn't change the order.
+pub fn Model.reweighted(self, column: Int, top: Int, bottom: Int) -> Model {
+  var model = self
+  for edit criterion in model.criteria { criterion.weight *= bottom }
+  model.criteria[column].weight = top
+  model
+}
