@@ -6,7 +6,7 @@
 
 pub module
 
-part src/explain, src/sweep
+part src/explain, src/sweep, src/rank_map
 
 import big { Integer }
 import ./src/fraction

@@ -1,5 +1,5 @@
 // A slow, plain model of a ranking, for small numbers. It calls none of the package's functions.
-import whyrank { Better, Criterion, Item, Ranking, Ties }
+import whyrank { Better, Criterion, Fraction, Item, Ranking, Ties }
 
 // The numbers are small so that ties, and several crossings at one weight, are common.
 pub type Attribute = Int where -3 <= it <= 3
@@ -10,6 +10,9 @@ pub data Row { attributes: [Attribute; 3] }
 
 // What the tests generate.
 pub data World { columns: [Column; 3], rows: List<Row>, ties: Ties } where rows.size <= 7
+
+// In a World, no two items trade places beyond this weight.
+pub const last_crossing = 48
 
 pub data Model { criteria: List<Criterion>, items: List<Item>, ties: Ties }
 
@@ -69,4 +72,11 @@ pub fn Model.reweighted(self, column: Int, top: Int, bottom: Int) -> Model {
   for edit criterion in model.criteria { criterion.weight *= bottom }
   model.criteria[column].weight = top
   model
+}
+
+pub fn parts(weight: Fraction) -> (Int, Int) {
+  (
+    weight.numerator.to_int() else panic("too large"),
+    weight.denominator.to_int() else panic("too large"),
+  )
 }

@@ -1,18 +1,8 @@
-import whyrank { Crossing, Fraction }
-import ./model { World }
+import whyrank { Crossing }
+import ./model { World, last_crossing, parts }
 import ./samples { flats, plane }
 
-// In a World, no two lines cross beyond this weight.
-const last_crossing = 48
-
 fn texts(crossings: [Crossing]) -> List<Text> { crossings.map(crossing => "{crossing}") }
-
-fn parts(weight: Fraction) -> (Int, Int) {
-  (
-    weight.numerator.to_int() else panic("too large"),
-    weight.denominator.to_int() else panic("too large"),
-  )
-}
 
 test "crossings are exact fractions, in order" {
   expect texts(flats().crossings("light")) == [
