@@ -6,10 +6,12 @@
 
 pub module
 
-part src/explain, src/sweep, src/rank_map
+part src/explain, src/sweep, src/rank_map, src/settings
 
 import big { Integer }
 import ./src/fraction
+
+const least_weight = 0
 
 pub type Fraction = fraction.Fraction
 
@@ -19,11 +21,22 @@ pub table Better | sign: Int {
   lower          | -1
 }
 
-// Only the ratios between weights matter, so write 0.35 and 0.65 as 35 and 65.
-pub data Criterion { name: Text, weight: Int, better: Better = :higher }
+// The values that a weight or an attribute may be changed to. Both ends are included. Even a free
+// weight can't be negative.
+pub type Allowed = free | locked | at_least(Int) | at_most(Int) | between(Int, Int)
 
-// An item has one attribute for each criterion, in the criteria's order.
-pub data Item { name: Text, attributes: List<Int> }
+// Only the ratios between weights matter, so write 0.35 and 0.65 as 35 and 65.
+pub data Criterion {
+  name: Text,
+  weight: Int,
+  better: Better = :higher,
+  allowed_weights: Allowed = :free,
+  allowed_attributes: Allowed = :free,
+}
+
+// An item has one attribute for each criterion, in the criteria's order. `locked` names the
+// criteria on which this item's attribute can't change.
+pub data Item { name: Text, attributes: List<Int>, locked: List<Text> = [] }
 
 // What happens to items with equal scores. If the middle two of four items tie, the positions are:
 // - 1, 2, 3, 4 with `listed_first`, where the item that was listed earlier wins.
@@ -36,9 +49,12 @@ pub type Problem =
   | repeated_criterion(Text)
   | repeated_item(Text)
   | negative_weight(Text)
+  | bad_limits(Text)
   | wrong_attribute_count(Text)
   | unknown_item(Text)
   | unknown_criterion(Text)
+  | locked(Setting)
+  | not_allowed(Setting, Int)
 
 Problem is Shown {
   fn text(self) -> Text {
@@ -47,9 +63,12 @@ Problem is Shown {
       :repeated_criterion(name) => "there are two criteria called {name}"
       :repeated_item(name) => "there are two items called {name}"
       :negative_weight(name) => "the weight of {name} can't be negative"
+      :bad_limits(name) => "the limits on {name} allow no value, or allow a negative weight"
       :wrong_attribute_count(name) => "{name} needs exactly one attribute for each criterion"
       :unknown_item(name) => "there's no item called {name}"
       :unknown_criterion(name) => "there's no criterion called {name}"
+      :locked(setting) => "{setting} is locked"
+      :not_allowed(setting, value) => "{setting} isn't allowed to be {value}"
     }
   }
 }
@@ -61,6 +80,7 @@ pub type Ranking {
   scores: List<Integer>,
 }
   claim every item in @items { item.attributes.size == @criteria.size }
+  claim every criterion in @criteria { criterion.has_sound_limits() }
   claim @scores.size == @items.size
   claim every at, item in @items {
     @scores[at].value() == exact_score(@criteria, item.attributes)
@@ -79,8 +99,7 @@ pub fn Ranking.new(
 
   check_criteria(criteria)
   check_items(items, criteria)
-  scores = items.map(item => score(criteria, item.attributes))
-  Ranking { criteria, items, ties, scores }
+  scored(criteria, items, ties)
 }
 
 // Returns 1 plus the number of rivals that are ahead of the item.
@@ -143,7 +162,10 @@ fn check_criteria(criteria: [Criterion]) fails Problem {
     names.add(criterion.name)
 
     // A negative weight would turn `better` around, and a lead on that criterion into a handicap.
-    if criterion.weight < 0 { fail :negative_weight(criterion.name) }
+    if criterion.weight < least_weight { fail :negative_weight(criterion.name) }
+
+    // Such limits are a mistake, which would otherwise pass for an impossible adjustment.
+    if not criterion.has_sound_limits() { fail :bad_limits(criterion.name) }
   }
 }
 
@@ -153,7 +175,20 @@ fn check_items(items: [Item], criteria: [Criterion]) fails Problem {
     if names.has(item.name) { fail :repeated_item(item.name) }
     names.add(item.name)
     if item.attributes.size != criteria.size { fail :wrong_attribute_count(item.name) }
+
+    // A misspelled lock would leave the attribute free to change.
+    for name in item.locked {
+      if not criteria.any(criterion => criterion.name == name) { fail :unknown_criterion(name) }
+    }
   }
+}
+
+fn scored(take criteria: List<Criterion>, take items: List<Item>, ties: Ties) -> Ranking {
+  proved require every criterion in criteria { criterion.has_sound_limits() }
+  proved require every item in items { item.attributes.size == criteria.size }
+
+  scores = items.map(item => score(criteria, item.attributes))
+  Ranking { criteria, items, ties, scores }
 }
 
 // Returns the attribute with its sign set so that more is always better.

@@ -1,12 +1,14 @@
 // A slow, plain model of a ranking, for small numbers. It calls none of the package's functions.
-import whyrank { Better, Criterion, Fraction, Item, Ranking, Ties }
+import whyrank { Allowed, Better, Criterion, Fraction, Item, Ranking, Setting, Ties }
 
 // The numbers are small so that ties, and several crossings at one weight, are common.
 pub type Attribute = Int where -3 <= it <= 3
 pub type Weight = Int where 0 <= it <= 4
 
-pub data Column { weight: Weight, better: Better }
-pub data Row { attributes: [Attribute; 3] }
+pub type Limit = free | locked | at_least(Weight) | at_most(Weight) | between(Weight, Weight)
+
+pub data Column { weight: Weight, better: Better, weights: Limit, attributes: Limit }
+pub data Row { attributes: [Attribute; 3], has_lock: Bool }
 
 // What the tests generate.
 pub data World { columns: [Column; 3], rows: List<Row>, ties: Ties } where rows.size <= 7
@@ -21,14 +23,27 @@ pub fn World.model(self) -> Model {
     name: "criterion {at}",
     weight: @columns[at].weight,
     better: @columns[at].better,
+    allowed_weights: allowed(@columns[at].weights, 0),
+    allowed_attributes: allowed(@columns[at].attributes, -2),
   })
 
   items = List.filled_by(@rows.size, at => Item {
     name: "item {at}",
     attributes: @rows[at].attributes.map(attribute => Int(attribute)),
+    locked: if @rows[at].has_lock { ["criterion {at % 3}"] } else { [] },
   })
 
   Model { criteria, items, ties: @ties }
+}
+
+fn allowed(limit: Limit, offset: Int) -> Allowed {
+  match limit {
+    :free => :free
+    :locked => :locked
+    :at_least(low) => :at_least(offset + low)
+    :at_most(high) => :at_most(offset + high)
+    :between(low, width) => :between(offset + low, offset + low + width)
+  }
 }
 
 pub fn Model.ranking(self) -> Ranking { Ranking.new(@criteria, @items, @ties) }
@@ -79,4 +94,46 @@ pub fn parts(weight: Fraction) -> (Int, Int) {
     weight.numerator.to_int() else panic("too large"),
     weight.denominator.to_int() else panic("too large"),
   )
+}
+
+// A weight if it has no owner, and otherwise that item's attribute.
+pub data Cell { column: Int, owner: Int? }
+
+pub fn Model.cells(self) -> List<Cell> {
+  var cells = List.filled_by(@criteria.size, column => Cell { column, owner: none })
+  for owner in 0..@items.size {
+    for column in 0..@criteria.size { cells.push(Cell { column, owner }) }
+  }
+
+  cells
+}
+
+pub fn Model.setting(self, cell: Cell) -> Setting {
+  criterion = @criteria[cell.column].name
+  if cell.owner is some(at) { :attribute(@items[at].name, criterion) } else { :weight(criterion) }
+}
+
+pub fn Model.is_locked(self, cell: Cell) -> Bool {
+  criterion = @criteria[cell.column]
+  owner = cell.owner else return criterion.allowed_weights is :locked
+  criterion.allowed_attributes is :locked or @items[owner].locked.has(criterion.name)
+}
+
+pub fn Model.allows(self, cell: Cell, value: Int) -> Bool {
+  if @is_locked(cell) or (cell.owner is none and value < 0) { return false }
+  criterion = @criteria[cell.column]
+  match if cell.owner is none { criterion.allowed_weights } else { criterion.allowed_attributes } {
+    :free | :locked => true
+    :at_least(low) => value >= low
+    :at_most(high) => value <= high
+    :between(low, high) => low <= value <= high
+  }
+}
+
+pub fn Model.set(edit self, cell: Cell, value: Int) {
+  if cell.owner is some(at) {
+    @items[at].attributes[cell.column] = value
+  } else {
+    @criteria[cell.column].weight = value
+  }
 }

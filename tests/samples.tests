@@ -4,16 +4,27 @@ import whyrank { Criterion, Item, Ranking, Ties }
 // The scores are Harbor 25, Garden 21, Loft 14 and Cellar 5.
 pub fn flats() -> Ranking {
   criteria = [
-    Criterion { name: "space", weight: 3 },
-    Criterion { name: "light", weight: 2 },
-    Criterion { name: "rent", weight: 1, better: :lower },
+    Criterion { name: "space", weight: 3, allowed_attributes: :locked },
+    Criterion {
+      name: "light",
+      weight: 2,
+      allowed_weights: :at_most(5),
+      allowed_attributes: :between(0, 10),
+    },
+    Criterion {
+      name: "rent",
+      weight: 1,
+      better: :lower,
+      allowed_weights: :locked,
+      allowed_attributes: :at_least(1),
+    },
   ]
 
   items = [
     Item { name: "Loft", attributes: [2, 9, 10] },
     Item { name: "Harbor", attributes: [8, 5, 9] },
     Item { name: "Cellar", attributes: [4, 1, 9] },
-    Item { name: "Garden", attributes: [5, 6, 6] },
+    Item { name: "Garden", attributes: [5, 6, 6], locked: ["rent"] },
   ]
 
   Ranking.new(criteria, items)
