@@ -1,0 +1,211 @@
+// Finds the whole number, nearest to a given one, at which few enough rivals are ahead.
+//
+// Moving a weight can pass one rival and let another through, so the number that are ahead rises
+// and falls, and a binary search over the values would miss answers. But each rival is ahead on one
+// interval, so the answer is at the start or just outside one of those. That takes n log n steps
+// for n rivals, however wide the limits are.
+
+import big { Integer }
+
+// Both ends are included.
+pub data Interval { low: Int, high: Int } where low <= high
+
+// A rival is ahead at the values where `intercept + slope * value` is positive.
+pub data Lead { intercept: Integer, slope: i128 }
+
+pub data Found { value: Int, ahead: Int }
+
+pub spec fn Lead.is_positive_at(self, value: Int) -> Bool {
+  @intercept.value() + @slope * value > 0
+}
+
+pub spec fn ahead_at(leads: [Lead], value: Int) -> Int {
+  leads.count(lead => lead.is_positive_at(value))
+}
+
+pub spec fn gap(a: Int, b: Int) -> Int { max(a - b, b - a) }
+
+// Returns the value within the limits that's nearest to `start` and has at most `room` rivals
+// ahead. Of two that are equally near, it's the lower.
+pub fn nearest(leads: [Lead], limits: Interval, start: Int, room: Int) -> Found? {
+  claim if result is some(found) {
+    limits.has(found.value) and found.ahead == ahead_at(leads, found.value) and found.ahead <= room
+  }
+
+  claim every value: Int {
+    if limits.has(value) and ahead_at(leads, value) <= room {
+      result is some(found) and gap(found.value, start) <= gap(value, start)
+    }
+  }
+
+  intervals = intervals_ahead(leads, limits)
+  lows = intervals.map(interval => interval.low).sorted()
+  highs = intervals.map(interval => interval.high).sorted()
+  first = start.clamp(limits.low, limits.high)
+  values = candidates(intervals, limits, first)
+
+  var best: Found? = none
+  for at, value in values {
+    invariant if best is some(found) {
+      limits.has(found.value)
+        and found.ahead == holding(intervals, found.value)
+        and found.ahead <= room
+    }
+
+    invariant every tried in values[..at] {
+      if holding(intervals, tried) <= room {
+        best is some(found) and gap(found.value, start) <= gap(tried, start)
+      }
+    }
+
+    ahead = count_up_to(lows, value) - count_below(highs, value)
+    prove ahead == holding(intervals, value) by { begun_minus_ended(intervals, value) }
+    if ahead > room { continue }
+    if best is some(found) and not is_nearer(value, found.value, start) { continue }
+    best = Found { value, ahead }
+  }
+
+  prove every value: Int {
+    if limits.has(value) and holding(intervals, value) <= room {
+      best is some(found) and gap(found.value, start) <= gap(value, start)
+    }
+  } by {
+    a_candidate_is_as_good(intervals, limits, values, first, value)
+  }
+
+  best
+}
+
+pub fn distance(a: Int, b: Int) -> i128 { (i128(a) - b).abs() }
+
+pub fn Interval.has(self, value: Int) -> Bool { @low <= value <= @high }
+
+fn is_nearer(a: Int, b: Int, start: Int) -> Bool {
+  (distance(a, start), a) < (distance(b, start), b)
+}
+
+fn count_up_to(ascending: [Int], value: Int) -> Int {
+  proved require ascending.is_sorted()
+  claim result == ascending.count(each => each <= value)
+
+  ascending.partition_point(each => each <= value)
+}
+
+fn count_below(ascending: [Int], value: Int) -> Int {
+  proved require ascending.is_sorted()
+  claim result == ascending.count(each => each < value)
+
+  ascending.partition_point(each => each < value)
+}
+
+// Returns the first value to try, and each allowed one at which a rival has just dropped behind.
+fn candidates(intervals: [Interval], limits: Interval, first: Int) -> List<Int> {
+  proved require limits.has(first)
+  claim result.has(first) and every value in result { limits.has(value) }
+  claim every interval in intervals { has_edges(result, interval, limits) }
+
+  var values: List<Int> = [first]
+  for at, interval in intervals {
+    invariant values.has(first) and every value in values { limits.has(value) }
+    invariant every done in intervals[..at] { has_edges(values, done, limits) }
+
+    if limits.low < interval.low <= limits.high { values.push(interval.low - 1) }
+    if limits.low <= interval.high < limits.high { values.push(interval.high + 1) }
+  }
+
+  values
+}
+
+fn intervals_ahead(leads: [Lead], limits: Interval) -> List<Interval> {
+  claim every value: Int {
+    if limits.has(value) { holding(result, value) == ahead_at(leads, value) }
+  }
+
+  var intervals = List<Interval>()
+  for at, lead in leads {
+    invariant every value: Int {
+      if limits.has(value) { holding(intervals, value) == ahead_at(leads[..at], value) }
+    }
+
+    if lead.positive_within(limits) is some(interval) { intervals.push(interval) }
+  }
+
+  intervals
+}
+
+// Returns the values within the limits at which the rival is ahead, or none if there aren't any.
+fn Lead.positive_within(self, limits: Interval) -> Interval? {
+  claim every value: Int {
+    (result is some(interval) and interval.has(value))
+      == (limits.has(value) and @is_positive_at(value))
+  }
+
+  match (@at(limits.low).sign() > 0, @at(limits.high).sign() > 0) {
+    (false, false) => none
+    (true, true) => limits
+    (true, false) => Interval { low: limits.low, high: @last_positive() }
+    (false, true) => Interval { low: @last_positive(), high: limits.high }
+  }
+}
+
+fn Lead.at(self, value: Int) -> Integer {
+  claim result.value() == @intercept.value() + @slope * value
+
+  @intercept.add(Integer.from_i128(@slope).mul_int(value))
+}
+
+// Returns the last value at which the lead is positive, going in the direction that it shrinks. The
+// caller has seen it change sign between two Ints.
+fn Lead.last_positive(self) -> Int {
+  claim every value: Int {
+    @is_positive_at(value) == if @slope < 0 { value <= result } else { value >= result }
+  }
+
+  rate = Integer.from_i128(@slope).abs()
+  division = @intercept.sub_int(1).div_rem_floor(rate) else panic("a lead that changes has a slope")
+  last = if @slope < 0 { division.quotient } else { division.quotient.neg() }
+  last.to_int() else panic("the lead ends between two Ints")
+}
+
+spec fn holding(intervals: [Interval], value: Int) -> Int {
+  intervals.count(interval => interval.low <= value <= interval.high)
+}
+
+spec fn has_edges(values: [Int], interval: Interval, limits: Interval) -> Bool {
+  (if limits.low < interval.low <= limits.high { values.has(interval.low - 1) })
+    and (if limits.low <= interval.high < limits.high { values.has(interval.high + 1) })
+}
+
+proof fn begun_minus_ended(intervals: [Interval], value: Int) {
+  claim holding(intervals, value)
+    == intervals.map(interval => interval.low).count(low => low <= value)
+      - intervals.map(interval => interval.high).count(high => high < value)
+}
+
+// From a value that isn't a candidate, a step toward the first one lets no rival ahead. So stepping
+// until we reach a candidate gives one that's no farther away, and has no more rivals ahead.
+proof fn a_candidate_is_as_good(
+  intervals: [Interval],
+  limits: Interval,
+  values: [Int],
+  first: Int,
+  value: Int,
+) {
+  require limits.low <= first <= limits.high, limits.low <= value <= limits.high, values.has(first)
+  require every interval in intervals { has_edges(values, interval, limits) }
+  decreases gap(value, first)
+  claim any candidate in values {
+    min(first, value) <= candidate <= max(first, value)
+      and holding(intervals, candidate) <= holding(intervals, value)
+  }
+
+  if not values.has(value) {
+    next = if value > first { value - 1 } else { value + 1 }
+    prove every interval in intervals {
+      if interval.low <= next <= interval.high { interval.low <= value <= interval.high }
+    }
+
+    prove holding(intervals, next) <= holding(intervals, value)
+    a_candidate_is_as_good(intervals, limits, values, first, next)
+  }
+}

@@ -1,0 +1,47 @@
+type Small = Int where -9 <= it <= 9
+
+const all_ints = Interval { low: Int.min_value(), high: Int.max_value() }
+
+fn lead(intercept: Int, slope: Int) -> Lead {
+  Lead { intercept: Integer.from_int(intercept), slope }
+}
+
+test "a window of one value is found, however wide the limits are" {
+  leads = [lead(1_000_000, -1), lead(-1_000_000, 1)]
+  expect nearest(leads, all_ints, 0, 0) == Found { value: 1_000_000, ahead: 0 }
+}
+
+test "a window between two whole numbers is of no use" {
+  expect nearest([lead(23, -10), lead(-27, 10)], all_ints, 0, 0) is none
+}
+
+test "of two values that are equally near, the lower is chosen" {
+  expect nearest([lead(3, -1), lead(3, 1)], all_ints, 0, 1) == Found { value: -3, ahead: 1 }
+}
+
+test "the answer may be at the far end of the Ints" {
+  (least, most) = (Int.min_value(), Int.max_value())
+  expect nearest([lead(most, -1)], all_ints, least, 0)?.value == most
+  beyond = Lead { intercept: Integer.from_int(least).neg(), slope: 1 }
+  expect nearest([beyond], all_ints, most, 0)?.value == least
+  expect nearest([Lead { ..beyond, slope: -1 }], all_ints, 0, 0) is none
+}
+
+test "it agrees with trying every value" (
+  lines: List<(Small, Small)>,
+  ends: (Small, Small),
+  start: Small,
+) {
+  limits = Interval { low: min(ends.0, ends.1), high: max(ends.0, ends.1) }
+  leads = lines.map(((intercept, slope)) => lead(intercept, slope))
+  tried = List.filled_by(limits.high - limits.low + 1, offset => {
+    value = limits.low + offset
+    Found { value, ahead: lines.count(((intercept, slope)) => intercept + slope * value > 0) }
+  })
+
+  for room in 0..=lines.size {
+    working = tried.filter(found => found.ahead <= room)
+    expect nearest(leads, limits, start, room)
+      == working.min_by(found => (found.value - start).abs())
+  }
+}
