@@ -6,10 +6,11 @@
 
 pub module
 
-part src/explain, src/sweep, src/rank_map, src/settings
+part src/explain, src/sweep, src/rank_map, src/settings, src/adjust
 
 import big { Integer }
 import ./src/fraction
+import ./src/search
 
 const least_weight = 0
 
@@ -53,6 +54,7 @@ pub type Problem =
   | wrong_attribute_count(Text)
   | unknown_item(Text)
   | unknown_criterion(Text)
+  | no_such_position(Int)
   | locked(Setting)
   | not_allowed(Setting, Int)
 
@@ -67,6 +69,7 @@ Problem is Shown {
       :wrong_attribute_count(name) => "{name} needs exactly one attribute for each criterion"
       :unknown_item(name) => "there's no item called {name}"
       :unknown_criterion(name) => "there's no criterion called {name}"
+      :no_such_position(wanted) => "there's no position {wanted}, since the best is 1"
       :locked(setting) => "{setting} is locked"
       :not_allowed(setting, value) => "{setting} isn't allowed to be {value}"
     }
@@ -139,10 +142,13 @@ pub spec fn exact_score(criteria: [Criterion], attributes: [Int]) -> Int {
 }
 
 pub spec fn Ranking.outranks(self, rival: Int, item: Int) -> Bool {
-  if not (0 <= rival < @items.size and 0 <= item < @items.size) or rival == item { return false }
+  if not (0 <= rival < @items.size and 0 <= item < @items.size) { return false }
   theirs = exact_score(@criteria, @items[rival].attributes)
-  ours = exact_score(@criteria, @items[item].attributes)
-  match @ties {
+  beats(@ties, rival, theirs, item, exact_score(@criteria, @items[item].attributes))
+}
+
+pub spec fn beats(ties: Ties, rival: Int, theirs: Int, item: Int, ours: Int) -> Bool {
+  rival != item and match ties {
     :listed_first => theirs > ours or (theirs == ours and rival < item)
     :share_better => theirs > ours
     :share_worse => theirs >= ours

@@ -15,19 +15,19 @@ pub data WinnerRange { winner: Text, weights: Span }
 // one stretch, and neighboring stretches have different positions.
 pub fn Ranking.rank_map(self, item: Str, criterion: Str) -> List<Stretch> fails Problem {
   at = @item_index(item)
-  stretches(@score_lines(@criterion_index(criterion)), at, @ties)
+  stretches(@score_lines(@slot(:weight(criterion))), at, @ties)
 }
 
 // Returns the item that has position 1, and all the values of the criterion's weight at which it
 // keeps it. If several share position 1, it's the first that was listed. Returns none if no item
 // has position 1, because there are no items or the best are tied under `share_worse`.
 pub fn Ranking.winner_range(self, criterion: Str) -> WinnerRange? fails Problem {
-  column = @criterion_index(criterion)
+  slot = @slot(:weight(criterion))
   best = try @best_first().first()
   if @position_of(best) != 1 { return none }
 
   // Each rival is ahead on just one side of its crossing, so there's only one such stretch.
-  map = stretches(@score_lines(column), best, @ties)
+  map = stretches(@score_lines(slot), best, @ties)
   held = map.first_where(stretch => stretch.position == 1) else panic("the winner is never first")
   WinnerRange { winner: @items[best].name, weights: held.weights }
 }

@@ -7,6 +7,9 @@ pub type Setting = weight(Text) | attribute(Text, Text)
 // The same, by their indexes.
 type Slot = weight(Size) | attribute(Size, Size)
 
+// As one setting varies, an item's score is `intercept + slope * value`.
+type ScoreLine { intercept: Integer, slope: i128 }
+
 // Returns a ranking in which one setting has a new value. This is how a suggestion is applied.
 pub fn Ranking.with_value(self, setting: Setting, value: Int) -> Ranking fails Problem {
   claim succeeds == (@slot(setting) returns slot and @allows(slot, value))
@@ -57,6 +60,37 @@ spec fn Allowed.admits(self, value: Int) -> Bool {
   }
 }
 
+spec fn Ranking.exact_current(self, slot: Slot) -> Int {
+  if not @has_slot(slot) { return 0 }
+  match slot {
+    :weight(column) => @criteria[column].weight
+    :attribute(owner, column) => @items[owner].attributes.get(column) else 0
+  }
+}
+
+spec fn Ranking.exact_slope(self, slot: Slot, item: Int) -> Int {
+  if not (@has_slot(slot) and 0 <= item < @items.size) { return 0 }
+  (column, size) = match slot {
+    :weight(column) => (column, @items[item].attributes.get(column) else 0)
+    :attribute(owner, column) => (column, if owner == item { @criteria[column].weight } else { 0 })
+  }
+
+  if @criteria[column].better is :higher { size } else { -size }
+}
+
+// What an item's score and position would be with another value in a slot.
+spec fn Ranking.score_if(self, slot: Slot, value: Int, item: Int) -> Int {
+  if not (0 <= item < @items.size) { return 0 }
+  exact_score(@criteria, @items[item].attributes)
+    + @exact_slope(slot, item) * (value - @exact_current(slot))
+}
+
+spec fn Ranking.position_if(self, slot: Slot, value: Int, item: Int) -> Int {
+  1 + range_list(0, @items.size).count(rival => {
+    beats(@ties, rival, @score_if(slot, value, rival), item, @score_if(slot, value, item))
+  })
+}
+
 // Whether `changed` has the value in that slot, and is the same in every other way.
 spec fn Ranking.becomes(self, changed: Ranking, slot: Slot, value: Int) -> Bool {
   @has_slot(slot)
@@ -89,6 +123,31 @@ fn Ranking.slot(self, setting: Setting) -> Slot fails Problem {
     :weight(criterion) => :weight(@criterion_index(criterion))
     :attribute(item, criterion) => :attribute(@item_index(item), @criterion_index(criterion))
   }
+}
+
+fn Ranking.current(self, slot: Slot) -> Int {
+  match slot {
+    :weight(column) => @criteria[column].weight
+    :attribute(owner, column) => @items[owner].attributes[column]
+  }
+}
+
+// Returns each item's score as a function of the value in a slot.
+fn Ranking.score_lines(self, slot: Slot) -> List<ScoreLine> {
+  proved require @has_slot(slot)
+  claim result.size == @items.size
+  claim every item, line in result {
+    line.slope == @exact_slope(slot, item) and line.intercept.value() == @score_if(slot, 0, item)
+  }
+
+  List.filled_by(@items.size, item => {
+    slope = match slot {
+      :weight(column) => @criteria[column].merit(@items[item].attributes[column])
+      :attribute(owner, column) => if owner == item { @criteria[column].points(1) } else { 0 }
+    }
+
+    ScoreLine { intercept: @scores[item].sub(Integer.from_i128(slope * @current(slot))), slope }
+  })
 }
 
 // Returns the least and greatest values that a slot may be given, or none if it's locked.

@@ -9,13 +9,10 @@ pub data Crossing { weight: Fraction, rising: Text, falling: Text }
 // The same, with the items' indexes.
 type Meeting { weight: Fraction, rising: Size, falling: Size }
 
-// An item's score is `intercept + slope * weight`.
-type ScoreLine { intercept: Integer, slope: i128 }
-
 // Returns every crossing as the criterion's weight goes up from 0, in order. There may be one for
 // each pair of items, so for a long list, use `crossings_of`.
 pub fn Ranking.crossings(self, criterion: Str) -> List<Crossing> fails Problem {
-  lines = @score_lines(@criterion_index(criterion))
+  lines = @score_lines(@slot(:weight(criterion)))
   var meetings = List<Meeting>()
   for first in 0..lines.size {
     for second in first + 1..lines.size {
@@ -30,18 +27,7 @@ pub fn Ranking.crossings(self, criterion: Str) -> List<Crossing> fails Problem {
 // Returns the crossings that one item takes part in, in order.
 pub fn Ranking.crossings_of(self, item: Str, criterion: Str) -> List<Crossing> fails Problem {
   at = @item_index(item)
-  meetings_with(@score_lines(@criterion_index(criterion)), at).map(meeting => @named(meeting))
-}
-
-fn Ranking.score_lines(self, column: Size) -> List<ScoreLine> {
-  criterion = @criteria[column]
-  List.filled_by(@items.size, at => {
-    attribute = @items[at].attributes[column]
-    ScoreLine {
-      intercept: @scores[at].sub(Integer.from_i128(criterion.points(attribute))),
-      slope: criterion.merit(attribute),
-    }
-  })
+  meetings_with(@score_lines(@slot(:weight(criterion))), at).map(meeting => @named(meeting))
 }
 
 // Returns none if the two lines are parallel, or would only meet at a negative weight.

@@ -1,5 +1,7 @@
 // A slow, plain model of a ranking, for small numbers. It calls none of the package's functions.
-import whyrank { Allowed, Better, Criterion, Fraction, Item, Ranking, Setting, Ties }
+import whyrank {
+  Allowed, Better, Change, Criterion, Fraction, Item, Outcome, Ranking, Setting, Ties,
+}
 
 // The numbers are small so that ties, and several crossings at one weight, are common.
 pub type Attribute = Int where -3 <= it <= 3
@@ -136,4 +138,30 @@ pub fn Model.set(edit self, cell: Cell, value: Int) {
   } else {
     @criteria[cell.column].weight = value
   }
+}
+
+// Tries every value, from the nearest outward. In a World, nothing changes beyond these.
+pub fn Model.adjust(self, item: Int, wanted: Int, cell: Cell) -> Outcome {
+  if @position(item) <= wanted { return :already_there }
+  if @is_locked(cell) { return :locked }
+
+  from = if cell.owner is some(at) {
+    @items[at].attributes[cell.column]
+  } else {
+    @criteria[cell.column].weight
+  }
+
+  var changed = copy self
+  for distance in 1..=100 {
+    for to in [from - distance, from + distance] {
+      if not @allows(cell, to) { continue }
+      changed.set(cell, to)
+      position = changed.position(item)
+      if position <= wanted {
+        return :change(Change { setting: @setting(cell), from, to, position })
+      }
+    }
+  }
+
+  :impossible
 }

@@ -1,0 +1,98 @@
+// The smallest change to one setting that lifts an item to a wanted position or better.
+part of whyrank
+
+pub type Outcome =
+  | already_there  // The item has the wanted position or a better one.
+  | change(Change)
+  | locked
+  | impossible  // No allowed value works.
+
+// `position` is where the item would be, which may be better than was wanted.
+pub data Change { setting: Setting, from: Int, to: Int, position: Int }
+
+// Returns the allowed value of one setting that's nearest to its current one and puts the item at
+// the wanted position or better. Of two that are equally near, it's the lower. The setting may be
+// any weight, or any item's attribute.
+pub fn Ranking.adjust(self, item: Str, wanted: Int, setting: Setting) -> Outcome fails Problem {
+  claim succeeds == (@item_index(item) returns _ and wanted >= 1 and @slot(setting) returns _)
+  claim if succeeds { @is_right(result, @item_index(item), wanted, @slot(setting)) }
+  claim if succeeds and result is :change(change) { change.setting == setting }
+
+  at = @item_index(item)
+  slot = @slot(setting)
+  if wanted < 1 { fail :no_such_position(wanted) }
+  if @position_of(at) <= wanted { return :already_there }
+
+  (low, high) = @limits(slot) else return :locked
+  from = @current(slot)
+  found = search.nearest(@leads_over(at, slot), search.Interval { low, high }, from, wanted - 1)
+    else return :impossible
+
+  :change(Change { setting, from, to: found.value, position: found.ahead + 1 })
+}
+
+// How far the setting moves, which may be more than an Int holds.
+pub fn Change.distance(self) -> i128 { search.distance(@from, @to) }
+
+spec fn Ranking.is_right(self, outcome: Outcome, item: Int, wanted: Int, slot: Slot) -> Bool {
+  (outcome is :already_there) == (@exact_position(item) <= wanted) and match outcome {
+    :already_there => true
+    :locked => @is_locked(slot)
+    :impossible => not @is_locked(slot)
+      and every value: Int { not @works(slot, value, item, wanted) }
+    :change(change) => change.from == @exact_current(slot)
+      and @works(slot, change.to, item, wanted)
+      and change.position == @position_if(slot, change.to, item)
+      and every value: Int {
+        if @works(slot, value, item, wanted) {
+          search.gap(change.to, change.from) <= search.gap(value, change.from)
+        }
+      }
+  }
+}
+
+spec fn Ranking.works(self, slot: Slot, value: Int, item: Int, wanted: Int) -> Bool {
+  @allows(slot, value) and @position_if(slot, value, item) <= wanted
+}
+
+// Returns each item's lead over this one, as the value in a slot varies. Scores are whole numbers,
+// so winning a tie is worth the same as one more point.
+fn Ranking.leads_over(self, item: Size, slot: Slot) -> List<search.Lead> {
+  proved require item < @items.size and @has_slot(slot)
+  claim every value: Int {
+    search.ahead_at(result, value) + 1 == @position_if(slot, value, item)
+  }
+
+  lines = @score_lines(slot)
+  ours = lines[item]
+  var leads = List<search.Lead>()
+  for rival, theirs in lines {
+    invariant every value: Int {
+      search.ahead_at(leads, value) == range_list(0, rival).count(other => {
+        beats(@ties, other, @score_if(slot, value, other), item, @score_if(slot, value, item))
+      })
+    }
+
+    intercept = theirs.intercept.sub(ours.intercept).add_int(Int(@ties.favors(rival, item)))
+    leads.push(search.Lead { intercept, slope: theirs.slope - ours.slope })
+  }
+
+  leads
+}
+
+Change is Shown {
+  fn text(self) -> Text {
+    "{if @to > @from { "raise" } else { "lower" }} {@setting} from {@from} to {@to}, to be number {@position}"
+  }
+}
+
+Outcome is Shown {
+  fn text(self) -> Text {
+    match self {
+      :already_there => "no change is needed"
+      :change(change) => "{change}"
+      :locked => "locked"
+      :impossible => "no allowed value works"
+    }
+  }
+}

@@ -1,0 +1,77 @@
+import whyrank { Ranking, Setting, Ties }
+import ./model { World }
+import ./samples { flats, plane }
+
+fn new_value(ranking: Ranking, item: Str, wanted: Int, setting: Setting) -> Int? {
+  if ranking.adjust(item, wanted, setting) is :change(change) { change.to } else { none }
+}
+
+test "a weight or an attribute is moved just far enough" {
+  expect "{flats().adjust("Loft", 1, :weight("light"))}"
+    == "raise the weight of light from 2 to 5, to be number 1"
+  expect "{flats().adjust("Loft", 2, :attribute("Loft", "rent"))}"
+    == "lower Loft's rent from 10 to 3, to be number 2"
+  expect "{flats().adjust("Garden", 1, :attribute("Harbor", "rent"))}"
+    == "raise Harbor's rent from 9 to 14, to be number 1"
+}
+
+test "the other outcomes are told apart" {
+  expect flats().adjust("Loft", 3, :weight("rent")) is :already_there
+  expect flats().adjust("Loft", 99, :weight("space")) is :already_there
+  expect flats().adjust("Loft", 1, :weight("rent")) is :locked
+  expect flats().adjust("Garden", 1, :attribute("Garden", "rent")) is :locked
+  expect flats().adjust("Cellar", 1, :weight("space")) is :impossible
+
+  // A rent of -1 would do it, but that is outside the limits.
+  expect flats().adjust("Loft", 1, :attribute("Loft", "rent")) is :impossible
+}
+
+test "drawing level is enough only for an item that wins the tie" {
+  points = [(0, 0), (5, 0), (0, 0)]
+  needed = Ties.all.map(ties => {
+    ranking = plane((1, 1), points, ties)
+    ["a", "c"].map(
+      item => new_value(ranking, item, 1, :attribute(item, "x")) else panic("no change")
+    )
+  })
+
+  expect needed == [[5, 6], [5, 5], [6, 6]]
+}
+
+test "a weight stops before another rival comes through" {
+  // b beats a above 9/2, and c beats b above 11/2.
+  ranking = plane((0, 1), [(0, 20), (2, 11), (4, 0)])
+  expect new_value(ranking, "b", 1, :weight("x")) == 5
+  expect new_value(ranking.with_value(:weight("x"), 1000), "b", 1, :weight("x")) == 5
+}
+
+test "an attribute with no weight can't help" {
+  expect plane((0, 1), [(0, 1), (0, 0)]).adjust("b", 1, :attribute("b", "x")) is :impossible
+}
+
+test "a change may span all of the Ints, but not go beyond them" {
+  (least, most) = (Int.min_value(), Int.max_value())
+  ranking = plane((most, most), [(least, 0), (most, 0), (least, 0)])
+  :change(change) = ranking.adjust("a", 1, :attribute("a", "x")) else panic("no change")
+  expect change.to == most and "{change.distance()}" == "18446744073709551615"
+  expect ranking.adjust("c", 1, :attribute("c", "x")) is :impossible
+}
+
+test "a question with a wrong name or position is refused" {
+  expect flats().adjust("Loft", 0, :weight("light")) fails :no_such_position(0)
+  expect flats().adjust("Castle", 1, :weight("light")) fails :unknown_item("Castle")
+  expect flats().adjust("Harbor", 1, :weight("view")) fails :unknown_criterion("view")
+}
+
+test "each adjustment is the one that trying every value finds" (world: World, pick: u8) {
+  model = world.model()
+  if model.items.is_empty() { return }
+  ranking = model.ranking()
+  at = pick % model.items.size
+  for wanted in 1..=model.position(at) {
+    for cell in model.cells() {
+      outcome = ranking.adjust(model.items[at].name, wanted, model.setting(cell))
+      expect outcome == model.adjust(at, wanted, cell)
+    }
+  }
+}
