@@ -10,6 +10,8 @@ pub type Outcome =
 // `position` is where the item would be, which may be better than was wanted.
 pub data Change { setting: Setting, from: Int, to: Int, position: Int }
 
+pub data Adjustment { setting: Setting, outcome: Outcome }
+
 // Returns the allowed value of one setting that's nearest to its current one and puts the item at
 // the wanted position or better. Of two that are equally near, it's the lower. The setting may be
 // any weight, or any item's attribute.
@@ -31,8 +33,70 @@ pub fn Ranking.adjust(self, item: Str, wanted: Int, setting: Setting) -> Outcome
   :change(Change { setting, from, to: found.value, position: found.ahead + 1 })
 }
 
+// Tries each weight, and each of the item's own attributes. The changes come first, from the
+// smallest to the largest, then the settings that can't do it, and then the locked ones. Among
+// equals, weights come before attributes, each in the criteria's order.
+pub fn Ranking.adjustments(self, item: Str, wanted: Int) -> List<Adjustment> fails Problem {
+  claim if succeeds {
+    every each in result {
+      @adjust(item, wanted, each.setting) returns outcome and outcome == each.outcome
+    }
+  }
+
+  claim if succeeds {
+    every each in result { is_open_to(each.setting, item) }
+  }
+
+  claim if succeeds {
+    every criterion in @criteria {
+      (any each in result { each.setting is :weight(name) and name == criterion.name })
+        and any each in result {
+          each.setting is :attribute(_, name) and name == criterion.name
+        }
+    }
+  }
+
+  claim if succeeds {
+    every each in result { result[0].outcome.effort() <= each.outcome.effort() }
+  }
+
+  weights = @criteria.map(criterion => Setting.weight(criterion.name))
+  attributes = @criteria.map(criterion => Setting.attribute(item, criterion.name))
+  var adjustments = List<Adjustment>()
+  for setting in weights + attributes {
+    adjustments.push(Adjustment { setting, outcome: @adjust(item, wanted, setting) })
+  }
+
+  adjustments.sort_by(each => each.outcome.effort())
+  adjustments
+}
+
+// Returns the smallest change to any weight or any of the item's own attributes. It's `:locked` if
+// all of those are, and `:impossible` if some aren't and none of them can do it.
+pub fn Ranking.smallest_change(self, item: Str, wanted: Int) -> Outcome fails Problem {
+  @adjustments(item, wanted)[0].outcome
+}
+
 // How far the setting moves, which may be more than an Int holds.
 pub fn Change.distance(self) -> i128 { search.distance(@from, @to) }
+
+// Orders outcomes from the most useful to the least.
+fn Outcome.effort(self) -> (Int, i128) {
+  match self {
+    :already_there => (0, 0)
+    :change(change) => (1, change.distance())
+    :impossible => (2, 0)
+    :locked => (3, 0)
+  }
+}
+
+// Whether a setting is a weight or one of the item's own attributes.
+spec fn is_open_to(setting: Setting, item: Str) -> Bool {
+  match setting {
+    :weight(_) => true
+    :attribute(owner, _) => owner == item
+  }
+}
 
 spec fn Ranking.is_right(self, outcome: Outcome, item: Int, wanted: Int, slot: Slot) -> Bool {
   (outcome is :already_there) == (@exact_position(item) <= wanted) and match outcome {
@@ -94,5 +158,11 @@ Outcome is Shown {
       :locked => "locked"
       :impossible => "no allowed value works"
     }
+  }
+}
+
+Adjustment is Shown {
+  fn text(self) -> Text {
+    if @outcome is :change(change) { "{change}" } else { "{@setting}: {@outcome}" }
   }
 }

@@ -1,4 +1,4 @@
-import whyrank { Ranking, Setting, Ties }
+import whyrank { Adjustment, Criterion, Item, Outcome, Ranking, Setting, Ties }
 import ./model { World }
 import ./samples { flats, plane }
 
@@ -72,6 +72,54 @@ test "each adjustment is the one that trying every value finds" (world: World, p
     for cell in model.cells() {
       outcome = ranking.adjust(model.items[at].name, wanted, model.setting(cell))
       expect outcome == model.adjust(at, wanted, cell)
+    }
+  }
+}
+
+test "adjustments are listed from the smallest to the ones that can't be made" {
+  expect flats().adjustments("Garden", 1).map(each => "{each}") == [
+    "lower the weight of space from 3 to 1, to be number 1",
+    "raise Garden's light from 6 to 9, to be number 1",
+    "the weight of light: no allowed value works",
+    "the weight of rent: locked",
+    "Garden's space: locked",
+    "Garden's rent: locked",
+  ]
+}
+
+test "the smallest change is locked only if every setting is" {
+  x = Criterion { name: "x", weight: 1, allowed_weights: :locked }
+  items = [Item { name: "a", attributes: [1] }, Item { name: "b", attributes: [0], locked: ["x"] }]
+  expect Ranking.new([x], items).smallest_change("b", 1) is :locked
+  expect Ranking.new([Criterion { ..x, allowed_weights: :free }], items).smallest_change("b", 1)
+    is :impossible
+  expect Ranking.new([x], items).smallest_change("a", 1) is :already_there
+}
+
+test "the smallest change is the model's smallest, and applying it works" (world: World, pick: u8) {
+  model = world.model()
+  if model.items.is_empty() { return }
+  ranking = model.ranking()
+  at = pick % model.items.size
+  item = model.items[at].name
+  cells = model.cells().filter(cell => cell.owner is none or cell.owner == at)
+  for wanted in 1..model.position(at) {
+    all = cells.map(cell => Adjustment {
+      setting: model.setting(cell),
+      outcome: model.adjust(at, wanted, cell),
+    })
+
+    listed = ranking.adjustments(item, wanted)
+    expect listed.size == all.size and all.all(each => listed.has(each))
+
+    changes = all.filter_map(each => if each.outcome is :change(change) { change } else { none })
+    if changes.min_by(change => (change.to - change.from).abs()) is some(least) {
+      expect ranking.smallest_change(item, wanted) == :change(least)
+      expect ranking.with_value(least.setting, least.to).position(item) <= wanted
+    } else {
+      is_all_locked = cells.all(cell => model.is_locked(cell))
+      expect ranking.smallest_change(item, wanted)
+        == if is_all_locked { Outcome.locked } else { Outcome.impossible }
     }
   }
 }
