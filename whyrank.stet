@@ -6,7 +6,7 @@
 
 pub module
 
-part src/explain, src/sweep, src/rank_map, src/settings, src/adjust
+part src/explain, src/sweep, src/rank_map, src/settings, src/adjust, src/promises
 
 import big { Integer }
 import ./src/fraction
@@ -84,6 +84,7 @@ pub type Ranking {
 }
   claim every item in @items { item.attributes.size == @criteria.size }
   claim every criterion in @criteria { criterion.has_sound_limits() }
+  claim not @criteria.is_empty()
   claim @scores.size == @items.size
   claim every at, item in @items {
     @scores[at].value() == exact_score(@criteria, item.attributes)
@@ -107,7 +108,7 @@ pub fn Ranking.new(
 
 // Returns 1 plus the number of rivals that are ahead of the item.
 pub fn Ranking.position(self, item: Str) -> Int fails Problem {
-  claim fails == not @items.any(each => each.name == item)
+  claim fails == (@item_index(item) fails _)
   claim if succeeds { result == @exact_position(@item_index(item)) }
 
   @position_of(@item_index(item))
@@ -135,10 +136,13 @@ pub fn Ranking.standings(self) -> List<Standing> {
 // The claims are written in these terms. They share no arithmetic with the code.
 
 pub spec fn exact_score(criteria: [Criterion], attributes: [Int]) -> Int {
-  range_list(0, min(criteria.size, attributes.size)).sum(at => {
-    points = criteria[at].weight * attributes[at]
-    if criteria[at].better is :higher { points } else { -points }
-  })
+  range_list(0, min(criteria.size, attributes.size))
+    .sum(at => exact_points(criteria[at], attributes[at]))
+}
+
+pub spec fn exact_points(criterion: Criterion, attribute: Int) -> Int {
+  points = criterion.weight * attribute
+  if criterion.better is :higher { points } else { -points }
 }
 
 pub spec fn Ranking.outranks(self, rival: Int, item: Int) -> Bool {
@@ -190,6 +194,7 @@ fn check_items(items: [Item], criteria: [Criterion]) fails Problem {
 }
 
 fn scored(take criteria: List<Criterion>, take items: List<Item>, ties: Ties) -> Ranking {
+  proved require not criteria.is_empty()
   proved require every criterion in criteria { criterion.has_sound_limits() }
   proved require every item in items { item.attributes.size == criteria.size }
 
@@ -226,14 +231,21 @@ fn Ties.favors(self, rival: Int, item: Int) -> Bool {
 }
 
 fn Ranking.item_index(self, name: Str) -> Size fails Problem {
+  claim fails == not @items.any(item => item.name == name)
+  claim if succeeds { result < @items.size and @items[result].name == name }
+
   @items.find_where(item => item.name == name) else fail :unknown_item(name)
 }
 
 fn Ranking.criterion_index(self, name: Str) -> Size fails Problem {
+  claim fails == not @criteria.any(criterion => criterion.name == name)
+  claim if succeeds { result < @criteria.size and @criteria[result].name == name }
+
   @criteria.find_where(criterion => criterion.name == name) else fail :unknown_criterion(name)
 }
 
 fn Ranking.is_ahead(self, rival: Size, item: Size) -> Bool {
+  require rival < @items.size, item < @items.size
   claim result == @outranks(rival, item)
 
   order = @scores[rival].compare(@scores[item])
@@ -241,6 +253,7 @@ fn Ranking.is_ahead(self, rival: Size, item: Size) -> Bool {
 }
 
 fn Ranking.position_of(self, item: Size) -> Int {
+  require item < @items.size
   claim result == @exact_position(item)
 
   var ahead = 0

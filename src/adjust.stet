@@ -17,8 +17,7 @@ pub data Adjustment { setting: Setting, outcome: Outcome }
 // any weight, or any item's attribute.
 pub fn Ranking.adjust(self, item: Str, wanted: Int, setting: Setting) -> Outcome fails Problem {
   claim succeeds == (@item_index(item) returns _ and wanted >= 1 and @slot(setting) returns _)
-  claim if succeeds { @is_right(result, @item_index(item), wanted, @slot(setting)) }
-  claim if succeeds and result is :change(change) { change.setting == setting }
+  claim if succeeds { @answers(result, @item_index(item), wanted, setting) }
 
   at = @item_index(item)
   slot = @slot(setting)
@@ -37,9 +36,10 @@ pub fn Ranking.adjust(self, item: Str, wanted: Int, setting: Setting) -> Outcome
 // smallest to the largest, then the settings that can't do it, and then the locked ones. Among
 // equals, weights come before attributes, each in the criteria's order.
 pub fn Ranking.adjustments(self, item: Str, wanted: Int) -> List<Adjustment> fails Problem {
+  claim fails == (@item_index(item) fails _ or wanted < 1)
   claim if succeeds {
     every each in result {
-      @adjust(item, wanted, each.setting) returns outcome and outcome == each.outcome
+      @answers(each.outcome, @item_index(item), wanted, each.setting)
     }
   }
 
@@ -74,6 +74,28 @@ pub fn Ranking.adjustments(self, item: Str, wanted: Int) -> List<Adjustment> fai
 // Returns the smallest change to any weight or any of the item's own attributes. It's `:locked` if
 // all of those are, and `:impossible` if some aren't and none of them can do it.
 pub fn Ranking.smallest_change(self, item: Str, wanted: Int) -> Outcome fails Problem {
+  claim fails == (@item_index(item) fails _ or wanted < 1)
+  claim if succeeds {
+    (result is :already_there) == (@exact_position(@item_index(item)) <= wanted)
+  }
+
+  claim if succeeds and result is :change(change) {
+    is_open_to(change.setting, item) and @answers(result, @item_index(item), wanted, change.setting)
+  }
+
+  claim if succeeds and result is not :already_there {
+    every setting: Setting {
+      if is_open_to(setting, item) and @slot(setting) returns slot {
+        every value: Int {
+          if @works(slot, value, @item_index(item), wanted) {
+            result is :change(change)
+              and search.gap(change.to, change.from) <= search.gap(value, @exact_current(slot))
+          }
+        }
+      }
+    }
+  }
+
   @adjustments(item, wanted)[0].outcome
 }
 
@@ -96,6 +118,11 @@ spec fn is_open_to(setting: Setting, item: Str) -> Bool {
     :weight(_) => true
     :attribute(owner, _) => owner == item
   }
+}
+
+spec fn Ranking.answers(self, outcome: Outcome, item: Int, wanted: Int, setting: Setting) -> Bool {
+  (@slot(setting) returns slot and @is_right(outcome, item, wanted, slot))
+    and if outcome is :change(change) { change.setting == setting }
 }
 
 spec fn Ranking.is_right(self, outcome: Outcome, item: Int, wanted: Int, slot: Slot) -> Bool {

@@ -1,0 +1,157 @@
+// What a caller can count on, in terms of the calls that they'd make. This file is only for proofs.
+part of whyrank
+
+// A suggestion can be applied, and doing so puts the item where it said.
+pub proof fn a_suggestion_works(ranking: Ranking, item: Str, wanted: Int, setting: Setting) {
+  claim if ranking.adjust(item, wanted, setting) returns :change(change) {
+    change.position <= wanted and ranking.with_value(change.setting, change.to) succeeds
+  }
+
+  claim if ranking.adjust(item, wanted, setting) returns :change(change)
+      and ranking.with_value(change.setting, change.to) returns changed {
+    changed.position(item) == change.position
+  }
+
+  if ranking.adjust(item, wanted, setting) returns :change(change) {
+    prediction_holds(ranking, item, change.setting, change.to)
+  }
+}
+
+pub proof fn the_smallest_change_works(ranking: Ranking, item: Str, wanted: Int) {
+  claim if ranking.smallest_change(item, wanted) returns :change(change) {
+    change.position <= wanted and ranking.with_value(change.setting, change.to) succeeds
+  }
+
+  claim if ranking.smallest_change(item, wanted) returns :change(change)
+      and ranking.with_value(change.setting, change.to) returns changed {
+    changed.position(item) == change.position
+  }
+
+  if ranking.smallest_change(item, wanted) returns :change(change) {
+    prediction_holds(ranking, item, change.setting, change.to)
+  }
+}
+
+// If a caller finds a value that works by themselves, then they weren't told that the setting was
+// locked or impossible, and weren't told to move it further.
+pub proof fn no_better_value_is_missed(
+  ranking: Ranking,
+  item: Str,
+  wanted: Int,
+  setting: Setting,
+  value: Int,
+) {
+  claim if ranking.with_value(setting, value) returns changed
+      and changed.position(item) returns position
+      and position <= wanted
+      and ranking.adjust(item, wanted, setting) returns outcome {
+    match outcome {
+      :already_there => ranking.position(item) <= wanted
+      :change(change) => change.distance() <= search.gap(value, change.from)
+      :locked | :impossible => false
+    }
+  }
+
+  prediction_holds(ranking, item, setting, value)
+}
+
+// The same, for a caller who may pick any weight or any of the item's own attributes.
+pub proof fn no_smaller_change_is_missed(
+  ranking: Ranking,
+  item: Str,
+  wanted: Int,
+  setting: Setting,
+  value: Int,
+) {
+  require is_open_to(setting, item)
+  claim if ranking.with_value(setting, value) returns changed
+      and changed.position(item) returns position
+      and position <= wanted
+      and ranking.smallest_change(item, wanted) returns smallest {
+    match smallest {
+      :already_there => ranking.position(item) <= wanted
+      :change(change) =>
+        change.distance() <= search.gap(value, ranking.exact_current(ranking.slot(setting)))
+      :locked | :impossible => false
+    }
+  }
+
+  prediction_holds(ranking, item, setting, value)
+}
+
+// Whatever is changed, every locked number stays as it was.
+pub proof fn locks_hold(ranking: Ranking, setting: Setting, value: Int) {
+  claim if ranking.with_value(setting, value) returns changed {
+    every column, criterion in ranking.criteria {
+      (if criterion.allowed_weights is :locked {
+        changed.criteria[column].weight == criterion.weight
+      })
+        and every at, item in ranking.items {
+          if criterion.allowed_attributes is :locked or item.locked.has(criterion.name) {
+            changed.items[at].attributes[column] == item.attributes[column]
+          }
+        }
+    }
+  }
+}
+
+// The search predicts positions from straight lines. This shows that scoring afresh agrees.
+proof fn prediction_holds(ranking: Ranking, item: Str, setting: Setting, value: Int) {
+  claim if ranking.with_value(setting, value) returns changed {
+    (changed.item_index(item) succeeds) == (ranking.item_index(item) succeeds)
+      and if ranking.item_index(item) returns at {
+        changed.item_index(item) == at
+          and changed.exact_position(at) == ranking.position_if(ranking.slot(setting), value, at)
+      }
+  }
+
+  if ranking.with_value(setting, value) returns changed {
+    slot = ranking.slot(setting)
+    prove every at in 0..ranking.items.size {
+      exact_score(changed.criteria, changed.items[at].attributes)
+        == ranking.score_if(slot, value, at)
+    } by {
+      score_is_a_line(ranking, changed, slot, value, at)
+    }
+  }
+}
+
+proof fn score_is_a_line(ranking: Ranking, changed: Ranking, slot: Slot, value: Int, at: Int) {
+  require ranking.becomes(changed, slot, value), 0 <= at < ranking.items.size
+  claim exact_score(changed.criteria, changed.items[at].attributes)
+    == ranking.score_if(slot, value, at)
+
+  column = match slot {
+    :weight(column) | :attribute(_, column) => column
+  }
+
+  one_term_differs(
+    ranking.criteria,
+    ranking.items[at].attributes,
+    changed.criteria,
+    changed.items[at].attributes,
+    column,
+  )
+}
+
+proof fn one_term_differs(
+  criteria: [Criterion],
+  attributes: [Int],
+  new_criteria: [Criterion],
+  new_attributes: [Int],
+  column: Int,
+) {
+  require 0 <= column < criteria.size
+  require attributes.size == criteria.size,
+    new_criteria.size == criteria.size,
+    new_attributes.size == criteria.size
+  require every at in 0..criteria.size {
+    at == column
+      or exact_points(criteria[at], attributes[at])
+        == exact_points(new_criteria[at], new_attributes[at])
+  }
+
+  claim exact_score(new_criteria, new_attributes) - exact_score(criteria, attributes)
+    == exact_points(new_criteria[column], new_attributes[column])
+      - exact_points(criteria[column], attributes[column])
+}
