@@ -6,6 +6,9 @@
 
 pub module
 
+// The numbers may be any Ints, so every sum, product and index has to be proved to fit.
+must only panic explicitly
+
 part src/explain, src/sweep, src/rank_map, src/settings, src/adjust, src/promises
 
 import big { Integer }

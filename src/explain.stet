@@ -92,6 +92,8 @@ fn lead_over(criteria: [Criterion], rival: Item, item: Item) -> Lead {
 }
 
 fn Ranking.compared(self, rival: Size, item: Size) -> Rival {
+  require rival < @items.size, item < @items.size
+
   theirs = @items[rival]
   ours = @items[item]
   gaps = List.filled_by(@criteria.size, at => {

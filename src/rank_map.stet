@@ -39,6 +39,8 @@ pub fn Span.has(self, weight: Fraction) -> Bool {
 }
 
 fn stretches(lines: [ScoreLine], item: Size, ties: Ties) -> List<Stretch> {
+  require item < lines.size
+
   var position = position_just_below_zero(lines, item, ties), map = List<Stretch>()
   meetings = meetings_with(lines, item)
   zero = Fraction(0)
@@ -50,9 +52,11 @@ fn stretches(lines: [ScoreLine], item: Size, ties: Ties) -> List<Stretch> {
     weight = together[0].weight
     passed = together.count(meeting => meeting.rising == item)
     lost_ties = together.count(meeting => ties.favors(meeting.rival_of(item), item))
-    position -= passed
-    continue_map(edit map, Bound { weight, is_included: true }, position + lost_ties)
-    position += together.size - passed
+
+    // This is the position if the item were ahead of all the rivals that it meets here.
+    best_case = Size.of(position - passed) else panic("a rival that's passed was ahead")
+    continue_map(edit map, Bound { weight, is_included: true }, best_case + lost_ties)
+    position = best_case + together.size - passed
     continue_map(edit map, Bound { weight, is_included: false }, position)
   }
 
@@ -61,6 +65,8 @@ fn stretches(lines: [ScoreLine], item: Size, ties: Ties) -> List<Stretch> {
 
 // The sweep starts from here, so that a crossing at 0 is handled like any other.
 fn position_just_below_zero(lines: [ScoreLine], item: Size, ties: Ties) -> Int {
+  require item < lines.size
+
   ours = lines[item]
   var position = 1
   for rival, theirs in lines {

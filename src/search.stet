@@ -143,8 +143,16 @@ fn Lead.positive_within(self, limits: Interval) -> Interval? {
   match (@at(limits.low).sign() > 0, @at(limits.high).sign() > 0) {
     (false, false) => none
     (true, true) => limits
-    (true, false) => Interval { low: limits.low, high: @last_positive() }
-    (false, true) => Interval { low: @last_positive(), high: limits.high }
+    (true, false) => {
+      high = @last_positive()
+      prove @slope < 0 and @is_positive_at(limits.low)
+      Interval { low: limits.low, high }
+    }
+    (false, true) => {
+      low = @last_positive()
+      prove @slope > 0 and @is_positive_at(limits.high)
+      Interval { low, high: limits.high }
+    }
   }
 }
 

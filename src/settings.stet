@@ -126,6 +126,8 @@ fn Ranking.slot(self, setting: Setting) -> Slot fails Problem {
 }
 
 fn Ranking.current(self, slot: Slot) -> Int {
+  proved require @has_slot(slot)
+
   match slot {
     :weight(column) => @criteria[column].weight
     :attribute(owner, column) => @items[owner].attributes[column]
@@ -152,6 +154,8 @@ fn Ranking.score_lines(self, slot: Slot) -> List<ScoreLine> {
 
 // Returns the least and greatest values that a slot may be given, or none if it's locked.
 fn Ranking.limits(self, slot: Slot) -> (Int, Int)? {
+  proved require @has_slot(slot)
+
   match slot {
     :weight(column) => @criteria[column].allowed_weights.limits(least_weight)
     :attribute(owner, column) => {

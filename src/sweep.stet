@@ -32,16 +32,20 @@ pub fn Ranking.crossings_of(self, item: Str, criterion: Str) -> List<Crossing> f
 
 // Returns none if the two lines are parallel, or would only meet at a negative weight.
 fn meeting_of(lines: [ScoreLine], a: Size, b: Size) -> Meeting? {
+  require a < lines.size, b < lines.size
+
   if lines[a].slope == lines[b].slope { return none }
   (rising, falling) = if lines[a].slope > lines[b].slope { (a, b) } else { (b, a) }
   head_start = lines[falling].intercept.sub(lines[rising].intercept)
   if head_start.sign() < 0 { return none }
 
-  closing_rate = Integer.from_i128(lines[rising].slope - lines[falling].slope)
+  closing_rate = Integer.from_i128(lines[rising].slope).sub(Integer.from_i128(lines[falling].slope))
   Meeting { weight: Fraction.from_ratio(head_start, closing_rate), rising, falling }
 }
 
 fn meetings_with(lines: [ScoreLine], item: Size) -> List<Meeting> {
+  require item < lines.size
+
   var meetings = List<Meeting>()
   for rival in 0..lines.size {
     if meeting_of(lines, item, rival) is some(meeting) { meetings.push(meeting) }
@@ -54,11 +58,9 @@ fn meetings_with(lines: [ScoreLine], item: Size) -> List<Meeting> {
 fn is_earlier(a: Meeting, b: Meeting) -> Bool { a.weight.compare(b.weight) < 0 }
 
 fn Ranking.named(self, meeting: Meeting) -> Crossing {
-  Crossing {
-    weight: meeting.weight,
-    rising: @items[meeting.rising].name,
-    falling: @items[meeting.falling].name,
-  }
+  rising = @items.get(meeting.rising) else panic("a meeting is between listed items")
+  falling = @items.get(meeting.falling) else panic("a meeting is between listed items")
+  Crossing { weight: meeting.weight, rising: rising.name, falling: falling.name }
 }
 
 Crossing is Shown {
