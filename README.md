@@ -1,4 +1,101 @@
 # Why It Ranks There
 
 A Stet package that explains an item's place in a weighted ranking, and finds the smallest change to
-one weight or attribute that would lift it to a wanted position.
+one weight or attribute that would lift it to a wanted position. All of its arithmetic is exact.
+
+Add it with `stet add PATH/TO/THIS/FOLDER local/whyrank`, and then:
+
+```stet
+import local/whyrank { Criterion, Item, Ranking }
+
+fn main() {
+  criteria = [
+    Criterion { name: "space", weight: 3, allowed_attributes: :locked },
+    Criterion { name: "light", weight: 2, allowed_weights: :at_most(10), allowed_attributes: :locked },
+    Criterion { name: "rent", weight: 1, better: :lower, allowed_attributes: :at_least(1) },
+  ]
+
+  items = [
+    Item { name: "Loft", attributes: [2, 9, 10] },
+    Item { name: "Harbor", attributes: [8, 5, 9] },
+    Item { name: "Garden", attributes: [5, 6, 6] },
+  ]
+
+  ranking = Ranking.new(criteria, items)
+  Console.print("{ranking.explain("Loft")}")
+  for stretch in ranking.rank_map("Loft", "light") { Console.print("{stretch}") }
+
+  if ranking.smallest_change("Loft", 1) is :change(change) {
+    Console.print("{change}")
+    changed = ranking.with_value(change.setting, change.to)
+    Console.print("Loft is now number {changed.position("Loft")}")
+  }
+}
+```
+```text
+Loft is number 3, with a score of 14 (space +6, light +18, rent -10)
+  Harbor is ahead by 11 (space +18, light -8, rent +1)
+  Garden is ahead by 7 (space +9, light -6, rent +4)
+number 3 if the weight is at least 0 and below 13/3
+number 2 if the weight is at least 13/3 and below 19/4
+number 1 if the weight is at least 19/4
+raise the weight of light from 2 to 5, to be number 1
+Loft is now number 1
+```
+The answers are plain data, so you can also word or draw them yourself. demo/main.stet is a longer
+example.
+
+## The ranking
+- **A score** is the sum of an item's attributes, each times its criterion's weight. A criterion
+  with `better: :lower` is subtracted. Attributes aren't rescaled. The highest score has position 1.
+- **Weights are whole numbers,** 0 or more. Only their ratios matter, so write 0.35 as 35, or as 350
+  for finer suggestions. Weights and attributes may be as large as any Int.
+- **Ties** follow the third argument of `Ranking.new`. With `:listed_first`, the default, the earlier
+  item wins (1, 2, 3, 4). `:share_better` gives 1, 2, 2, 4, and `:share_worse` gives 1, 3, 3, 4. If
+  you don't know how your tool breaks ties, use `:share_worse`, whose suggestions never rely on one.
+- **Limits** on changes are a criterion's `allowed_weights` and `allowed_attributes`: `:free` (the
+  default), `:locked`, `:at_least(n)`, `:at_most(n)` or `:between(low, high)`. Set them, or you may
+  be told to charge a negative rent. An item's `locked: ["rent"]` locks just its own attribute.
+
+## The calls
+Items and criteria are given by name. A *setting* is `:weight(criterion)` or
+`:attribute(item, criterion)`. A wrong name or other bad input fails with a `Problem`.
+
+| Call | What it returns |
+|-|-|
+| `position(item)`, `standings()` | One item's position, or every item's position and score |
+| `explain(item)` | What its score is made of, whom it ties with, and where each rival ahead gains |
+| `leaders_over(item)` | The rivals that are strictly better on every criterion |
+| `crossings(criterion)` | The fractions at which any two items trade places as that weight varies |
+| `crossings_of(item, criterion)` | The same, for one item |
+| `rank_map(item, criterion)` | Its position at every value of that weight |
+| `winner_range(criterion)` | The winner, and the values of that weight over which it holds |
+| `adjust(item, wanted, setting)` | The smallest `:change` to that setting, or `:already_there`, `:locked` or `:impossible` |
+| `adjustments(item, wanted)` | That outcome for each weight and each of its own attributes, smallest first |
+| `smallest_change(item, wanted)` | The first of those |
+| `with_value(setting, value)` | A new ranking with the change made, if it's allowed |
+
+The time that a call takes grows as n log n for n items, except that `crossings` looks at every pair.
+With a million items and ten criteria, `adjustments` took about 5 seconds, and the others a second
+or less. `crossings` took 0.3 seconds for a thousand items.
+
+## What's proved
+- `position` is 1 plus the number of rivals that are ahead, by exact scores and the rule for ties.
+- `with_value` accepts a change from `adjust` or `smallest_change`, and the item then has the
+  position that the change named, which is the wanted one or better.
+- No smaller change to that setting works. For `smallest_change`, nor does a smaller one to any
+  weight or to any of the item's own attributes.
+- `adjust` says `:impossible` only when no allowed whole number works, `:locked` only of a locked
+  setting, and `:already_there` exactly when the item is. `adjustments` gives such an answer for
+  every weight and each of the item's attributes.
+- `with_value` changes only the number that you name, and never one that's locked, or to a value
+  outside its limits.
+- `leaders_over` returns exactly the rivals that are better on every criterion.
+- Nothing in the package overflows or indexes out of range.
+
+The proofs rely on Stet's own libraries, and are about calls that return. A few `panic` lines mark
+cases that only a bug here could reach, and are checked at run time.
+
+**Only tested,** against a slow model and on extreme numbers: `standings`, `explain`, crossings,
+rank maps, the winner's range, fractions, the order of `adjustments`, the wording of answers, and
+which input `Ranking.new` refuses.
