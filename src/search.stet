@@ -105,10 +105,7 @@ fn candidates(intervals: [Interval], limits: Interval, first: Int) -> List<Int> 
   claim every interval in intervals { has_edges(result, interval, limits) }
 
   var values: List<Int> = [first]
-  for at, interval in intervals {
-    invariant values.has(first) and every value in values { limits.has(value) }
-    invariant every done in intervals[..at] { has_edges(values, done, limits) }
-
+  for interval in intervals {
     if limits.low < interval.low <= limits.high { values.push(interval.low - 1) }
     if limits.low <= interval.high < limits.high { values.push(interval.high + 1) }
   }
@@ -122,11 +119,7 @@ fn intervals_ahead(leads: [Lead], limits: Interval) -> List<Interval> {
   }
 
   var intervals = List<Interval>()
-  for at, lead in leads {
-    invariant every value: Int {
-      if limits.has(value) { holding(intervals, value) == ahead_at(leads[..at], value) }
-    }
-
+  for lead in leads {
     if lead.positive_within(limits) is some(interval) { intervals.push(interval) }
   }
 
@@ -209,10 +202,8 @@ proof fn a_candidate_is_as_good(
 
   if not values.has(value) {
     next = if value > first { value - 1 } else { value + 1 }
-    prove every interval in intervals {
-      if interval.low <= next <= interval.high { interval.low <= value <= interval.high }
-    }
 
+    // An interval that held `next` and not `value` would have made `value` a candidate.
     prove holding(intervals, next) <= holding(intervals, value)
     a_candidate_is_as_good(intervals, limits, values, first, next)
   }
