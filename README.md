@@ -10,8 +10,8 @@ import local/whyrank { Criterion, Item, Ranking }
 
 fn main() {
   criteria = [
-    Criterion { name: "space", weight: 3, allowed_attributes: :locked },
-    Criterion { name: "light", weight: 2, allowed_weights: :at_most(10), allowed_attributes: :locked },
+    Criterion { name: "space", weight: 3, allowed_weights: :at_least(1), allowed_attributes: :locked },
+    Criterion { name: "light", weight: 2, allowed_attributes: :locked },
     Criterion { name: "rent", weight: 1, better: :lower, allowed_attributes: :at_least(1) },
   ]
 
