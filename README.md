@@ -76,8 +76,8 @@ Items and criteria are given by name. A *setting* is `:weight(criterion)` or
 | `with_value(setting, value)` | A new ranking with the change made, if it's allowed |
 
 The time that a call takes grows as n log n for n items, except that `crossings` looks at every pair.
-With a million items and ten criteria, `adjustments` took about 5 seconds, and the others a second
-or less. `crossings` took 0.3 seconds for a thousand items.
+With a million items and ten criteria, `adjustments` took about 5 seconds, and `explain` and
+`rank_map` about 1. `crossings` took 0.3 seconds for a thousand items.
 
 ## What's proved
 - `position` is 1 plus the number of rivals that are ahead, by exact scores and the rule for ties.

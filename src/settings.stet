@@ -118,6 +118,20 @@ spec fn Ranking.becomes(self, changed: Ranking, slot: Slot, value: Int) -> Bool 
 
 fn Ranking.slot(self, setting: Setting) -> Slot fails Problem {
   claim if succeeds { @has_slot(result) }
+  claim if succeeds {
+    match setting {
+      :weight(criterion) => result is :weight(column) and @criteria[column].name == criterion
+      :attribute(item, criterion) => result is :attribute(owner, column)
+        and @items[owner].name == item
+        and @criteria[column].name == criterion
+    }
+  }
+
+  claim succeeds == match setting {
+    :weight(criterion) => @criterion_index(criterion) succeeds
+    :attribute(item, criterion) =>
+      @item_index(item) succeeds and @criterion_index(criterion) succeeds
+  }
 
   match setting {
     :weight(criterion) => :weight(@criterion_index(criterion))
