@@ -48,12 +48,7 @@ pub fn Ranking.adjustments(self, item: Str, wanted: Int) -> List<Adjustment> fai
   }
 
   claim if succeeds {
-    every criterion in @criteria {
-      (any each in result { each.setting is :weight(name) and name == criterion.name })
-        and any each in result {
-          each.setting is :attribute(_, name) and name == criterion.name
-        }
-    }
+    every criterion in @criteria { has_both_settings(result, criterion.name) }
   }
 
   claim if succeeds {
@@ -62,10 +57,19 @@ pub fn Ranking.adjustments(self, item: Str, wanted: Int) -> List<Adjustment> fai
 
   weights = @criteria.map(criterion => Setting.weight(criterion.name))
   attributes = @criteria.map(criterion => Setting.attribute(item, criterion.name))
+  settings = weights + attributes
   var adjustments = List<Adjustment>()
-  for setting in weights + attributes {
+  for setting in settings {
     adjustments.push(Adjustment { setting, outcome: @adjust(item, wanted, setting) })
   }
+
+  // Saying where each criterion's two settings are saves the prover a long search for them.
+  prove every at, criterion in @criteria {
+    adjustments[at].setting == :weight(criterion.name)
+      and adjustments[@criteria.size + at].setting == :attribute(item, criterion.name)
+  }
+
+  prove every criterion in @criteria { has_both_settings(adjustments, criterion.name) }
 
   adjustments.sort_by(each => each.outcome.effort())
   adjustments
@@ -118,6 +122,11 @@ spec fn is_open_to(setting: Setting, item: Str) -> Bool {
     :weight(_) => true
     :attribute(owner, _) => owner == item
   }
+}
+
+spec fn has_both_settings(adjustments: [Adjustment], criterion: Str) -> Bool {
+  (any each in adjustments { each.setting is :weight(name) and name == criterion })
+    and any each in adjustments { each.setting is :attribute(_, name) and name == criterion }
 }
 
 spec fn Ranking.answers(self, outcome: Outcome, item: Int, wanted: Int, setting: Setting) -> Bool {
