@@ -25,3 +25,22 @@ test "every small pair of fractions compares as their floats do" {
     }
   }
 }
+
+test "a fraction's float is its numerator over its denominator" {
+  expect Fraction(13, 3).to_float() == 4.333333333333333
+  expect Fraction(3, -4).to_float() == -0.75
+  expect Fraction(0).to_float() == 0.0
+}
+
+// A float holds any i32 exactly, so dividing two of them rounds just once.
+test "a fraction's float is the nearest one" (top: i32, bottom: i32) {
+  if bottom == 0 { return }
+  expect Fraction(top, bottom).to_float() == F64(top) / F64(bottom)
+}
+
+test "a fraction has a float unless its value is too large, however large its parts are" {
+  (one, huge) = (Integer.from_int(1), Integer.from_int(10).pow(400))
+  expect Fraction.from_ratio(huge.mul_int(5).add_int(1), huge.mul_int(2)).to_float() == 2.5
+  expect Fraction.from_ratio(one, huge).to_float() == 0.0
+  expect Fraction.from_ratio(huge, one).to_float() is none
+}
