@@ -86,7 +86,8 @@ pub type Ranking {
   scores: List<Integer>,
 }
   claim every item in @items { item.attributes.size == @criteria.size }
-  claim every criterion in @criteria { criterion.has_sound_limits() }
+  claim every criterion in @criteria { criterion.weight >= 0 and criterion.has_sound_limits() }
+  claim has_distinct_names(@criteria, @items)
   claim not @criteria.is_empty()
   claim @scores.size == @items.size
   claim every at, item in @items {
@@ -100,6 +101,7 @@ pub fn Ranking.new(
   take items: List<Item>,
   ties: Ties = :listed_first,
 ) -> Ranking fails Problem {
+  claim succeeds == is_well_formed(old criteria, old items)
   claim if succeeds {
     result.criteria == old criteria and result.items == old items and result.ties == ties
   }
@@ -166,11 +168,45 @@ pub spec fn Ranking.exact_position(self, item: Int) -> Int {
   1 + range_list(0, @items.size).count(rival => @outranks(rival, item))
 }
 
+pub spec fn is_well_formed(criteria: [Criterion], items: [Item]) -> Bool {
+  criteria.size > 0
+    and has_distinct_names(criteria, items)
+    and (every criterion in criteria { criterion.is_well_formed() })
+    and every item in items { item.fits(criteria) }
+}
+
+spec fn has_distinct_names(criteria: [Criterion], items: [Item]) -> Bool {
+  criteria.all_distinct(criterion => criterion.name) and items.all_distinct(item => item.name)
+}
+
+spec fn Criterion.is_well_formed(self) -> Bool {
+  @weight >= 0
+    and (if @allowed_attributes is :between(low, high) { low <= high })
+    and match @allowed_weights {
+      :free | :locked => true
+      :at_least(limit) | :at_most(limit) => limit >= 0
+      :between(low, high) => 0 <= low <= high
+    }
+}
+
+spec fn Item.fits(self, criteria: [Criterion]) -> Bool {
+  @attributes.size == criteria.size and every name in @locked {
+    any criterion in criteria { criterion.name == name }
+  }
+}
+
 fn check_criteria(criteria: [Criterion]) fails Problem {
+  claim succeeds
+    == (criteria.size > 0
+      and criteria.all_distinct(criterion => criterion.name)
+      and every criterion in criteria { criterion.is_well_formed() })
+
   if criteria.is_empty() { fail :no_criteria }
 
   var names = Set<Text>()
-  for criterion in criteria {
+  for at, criterion in criteria {
+    invariant names.keys() == criteria[..at].map(each => each.name)
+
     if names.has(criterion.name) { fail :repeated_criterion(criterion.name) }
     names.add(criterion.name)
 
@@ -183,8 +219,13 @@ fn check_criteria(criteria: [Criterion]) fails Problem {
 }
 
 fn check_items(items: [Item], criteria: [Criterion]) fails Problem {
+  claim succeeds
+    == (items.all_distinct(item => item.name) and every item in items { item.fits(criteria) })
+
   var names = Set<Text>()
-  for item in items {
+  for at, item in items {
+    invariant names.keys() == items[..at].map(each => each.name)
+
     if names.has(item.name) { fail :repeated_item(item.name) }
     names.add(item.name)
     if item.attributes.size != criteria.size { fail :wrong_attribute_count(item.name) }
@@ -198,7 +239,11 @@ fn check_items(items: [Item], criteria: [Criterion]) fails Problem {
 
 fn scored(take criteria: List<Criterion>, take items: List<Item>, ties: Ties) -> Ranking {
   proved require not criteria.is_empty()
-  proved require every criterion in criteria { criterion.has_sound_limits() }
+  proved require has_distinct_names(criteria, items)
+  proved require every criterion in criteria {
+    criterion.weight >= 0 and criterion.has_sound_limits()
+  }
+
   proved require every item in items { item.attributes.size == criteria.size }
 
   scores = items.map(item => score(criteria, item.attributes))
