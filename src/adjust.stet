@@ -83,6 +83,10 @@ pub fn Ranking.smallest_change(self, item: Str, wanted: Int) -> Outcome fails Pr
     (result is :already_there) == (@exact_position(@item_index(item)) <= wanted)
   }
 
+  claim if succeeds and result is not :already_there {
+    (result is :locked) == @is_all_locked(@item_index(item))
+  }
+
   claim if succeeds and result is :change(change) {
     is_open_to(change.setting, item) and @answers(result, @item_index(item), wanted, change.setting)
   }
@@ -104,7 +108,11 @@ pub fn Ranking.smallest_change(self, item: Str, wanted: Int) -> Outcome fails Pr
 }
 
 // How far the setting moves, which may be more than an Int holds.
-pub fn Change.distance(self) -> i128 { search.distance(@from, @to) }
+pub fn Change.distance(self) -> i128 {
+  claim result == search.gap(@from, @to)
+
+  search.distance(@from, @to)
+}
 
 // Orders outcomes from the most useful to the least.
 fn Outcome.effort(self) -> (Int, i128) {
@@ -121,6 +129,14 @@ spec fn is_open_to(setting: Setting, item: Str) -> Bool {
   match setting {
     :weight(_) => true
     :attribute(owner, _) => owner == item
+  }
+}
+
+// Whether every weight is locked, and each of the item's own attributes.
+spec fn Ranking.is_all_locked(self, item: Int) -> Bool {
+  0 <= item < @items.size and every criterion in @criteria {
+    criterion.allowed_weights is :locked
+      and (criterion.allowed_attributes is :locked or @items[item].locked.has(criterion.name))
   }
 }
 
