@@ -1,0 +1,245 @@
+// Checks crossings, rank maps and winners' ranges where the small model can't: on numbers that span
+// the Ints, other numbers of criteria and longer lists. It scores every item afresh at each weight,
+// in big integers, and does its own comparing of fractions.
+import big { Integer }
+import random
+import whyrank { Better, Bound, Criterion, Fraction, Item, Span, Ties }
+import ./model { Model }
+
+// The bottom is positive. It needn't be in lowest terms.
+data Ratio { top: Integer, bottom: Integer }
+
+fn whole(number: Int) -> Ratio {
+  Ratio { top: Integer.from_int(number), bottom: Integer.from_int(1) }
+}
+
+fn ratio_of(weight: Fraction) -> Ratio {
+  Ratio { top: weight.numerator, bottom: weight.denominator }
+}
+
+fn Ratio.compare(self, other: Ratio) -> Int {
+  @top.mul(other.bottom).compare(other.top.mul(@bottom))
+}
+
+// No crossing is beyond 2^200, and no two differ by as little as 2^-200.
+const far_bits = 200
+
+fn beyond_every_crossing() -> Ratio { Ratio { ..whole(1), top: Integer.from_int(1).shl(far_bits) } }
+
+// Returns the weight, and those just before and after it, unless they're negative.
+fn Ratio.with_neighbors(self) -> List<Ratio> {
+  [-1, 0, 1]
+    .map(step => Ratio { top: @top.shl(far_bits).add_int(step), bottom: @bottom.shl(far_bits) })
+    .filter(weight => not weight.top.negative)
+}
+
+// Returns every item's score when one criterion has this weight, multiplied by the weight's bottom.
+fn scores_at(model: Model, column: Int, weight: Ratio) -> List<Integer> {
+  model.items.map(item => {
+    var total = Integer.from_int(0)
+    for at, criterion in model.criteria {
+      factor = if at == column { weight.top } else { weight.bottom.mul_int(criterion.weight) }
+      points = factor.mul_int(item.attributes[at])
+      total = if criterion.better is :higher { total.add(points) } else { total.sub(points) }
+    }
+
+    total
+  })
+}
+
+fn position_at(model: Model, column: Int, weight: Ratio, item: Int) -> Int {
+  scores = scores_at(model, column, weight)
+  1 + scores.count(score => score.compare(scores[item]) > 0) + match model.ties {
+    :listed_first => scores[..item].count(score => score == scores[item])
+    :share_better => 0
+    :share_worse => scores.count(score => score == scores[item]) - 1
+  }
+}
+
+// Returns the weights at which the item ties with a rival, or a span ends, and those beside them.
+// Between those, neither the true position nor the one that was reported can change.
+fn weights_to_try(model: Model, column: Int, item: Int, spans: [Span]) -> List<Ratio> {
+  (at_zero, at_one) = (scores_at(model, column, whole(0)), scores_at(model, column, whole(1)))
+  var edges: List<Ratio> = [whole(0), beyond_every_crossing()]
+  for rival in 0..model.items.size {
+    gap = at_zero[item].sub(at_zero[rival])
+    rate = gap.sub(at_one[item].sub(at_one[rival]))
+    if not rate.is_zero() {
+      edges.push(Ratio { top: gap.mul_int(rate.sign()), bottom: rate.abs() })
+    }
+  }
+
+  for span in spans {
+    edges.push(ratio_of(span.from.weight))
+    if span.to is some(to) { edges.push(ratio_of(to.weight)) }
+  }
+
+  var distinct = List<Ratio>()
+  for edge in edges {
+    if distinct.all(other => other.compare(edge) != 0) { distinct.push(edge) }
+  }
+
+  distinct.flat_map(edge => edge.with_neighbors())
+}
+
+// `inward` is 1 for the start of a span, and -1 for its end.
+fn is_inside(weight: Ratio, bound: Bound, inward: Int) -> Bool {
+  order = weight.compare(ratio_of(bound.weight))
+  order == inward or (order == 0 and bound.is_included)
+}
+
+// Whether the span has the weight. This also checks that `Span.has` says the same.
+fn covers(span: Span, weight: Ratio) -> Bool {
+  has_ended = span.to is some(to) and not is_inside(weight, to, -1)
+  is_covered = is_inside(weight, span.from, 1) and not has_ended
+  expect span.has(Fraction.from_ratio(weight.top, weight.bottom)) == is_covered
+  is_covered
+}
+
+fn check_rank_map(model: Model, column: Int, item: Int) {
+  map = model.ranking().rank_map(model.items[item].name, model.criteria[column].name)
+  var reached = Set<Int>()
+  for weight in weights_to_try(model, column, item, map.map(stretch => stretch.weights)) {
+    found = List.filled_by(map.size, at => at).filter(at => covers(map[at].weights, weight))
+    expect found.map(at => map[at].position) == [position_at(model, column, weight, item)]
+    reached.extend(found)
+  }
+
+  expect reached.size == map.size
+  for at in 1..map.size { expect map[at - 1].position != map[at].position }
+}
+
+fn check_winner_range(model: Model, column: Int) {
+  criterion = model.criteria[column]
+  positions =
+    List.filled_by(model.items.size, at => position_at(model, column, whole(criterion.weight), at))
+  answer = model.ranking().winner_range(criterion.name)
+  expect answer?.winner == positions.find(1).map(at => model.items[at].name)
+
+  if answer is some(range) and positions.find(1) is some(winner) {
+    for weight in weights_to_try(model, column, winner, [range.weights]) {
+      expect covers(range.weights, weight) == (position_at(model, column, weight, winner) == 1)
+    }
+  }
+}
+
+fn check_crossings(model: Model, column: Int) {
+  (ranking, criterion) = (model.ranking(), model.criteria[column].name)
+  crossings = ranking.crossings(criterion)
+  for at in 1..crossings.size {
+    expect ratio_of(crossings[at - 1].weight).compare(ratio_of(crossings[at].weight)) <= 0
+  }
+
+  start = scores_at(model, column, whole(0))
+  end = scores_at(model, column, beyond_every_crossing())
+  for a, rising in model.items {
+    own = crossings.filter(each => each.rising == rising.name or each.falling == rising.name)
+    expect ranking.crossings_of(rising.name, criterion) == own
+    for b, falling in model.items {
+      found = own.filter(each => each.rising == rising.name and each.falling == falling.name)
+      expect found.size == Int(start[a].compare(start[b]) <= 0 and end[a].compare(end[b]) > 0)
+      for crossing in found {
+        pair = Model { criteria: model.criteria, items: [rising, falling], ties: model.ties }
+        scores = scores_at(pair, column, ratio_of(crossing.weight))
+        expect scores[0] == scores[1]
+      }
+    }
+  }
+}
+
+// Most numbers are close to one of a few landmarks, so that even huge ones often tie.
+type Offset = Int where 0 <= it <= 2
+type Weight = small(Offset) | half(Offset) | greatest(Offset) | other(u64)
+data Attribute { size: Weight, is_negative: Bool }
+
+fn Weight.number(self) -> Int {
+  match self {
+    :small(offset) => offset
+    :half(offset) => Int.max_value() / 2 + offset
+    :greatest(offset) => Int.max_value() - offset
+    :other(bits) => Int(bits >> 1)
+  }
+}
+
+fn Attribute.number(self) -> Int {
+  if @is_negative { -1 - @size.number() } else { @size.number() }
+}
+
+const most_criteria = 5
+
+data WideWorld {
+  columns: List<(Weight, Better)>,
+  rows: List<[Attribute; most_criteria]>,
+  ties: Ties,
+} where 1 <= columns.size <= most_criteria and rows.size <= 6
+
+fn WideWorld.model(self) -> Model {
+  criteria = List.filled_by(@columns.size, at => Criterion {
+    name: "criterion {at}",
+    weight: @columns[at].0.number(),
+    better: @columns[at].1,
+  })
+
+  items = List.filled_by(@rows.size, at => Item {
+    name: "item {at}",
+    attributes: @rows[at][..@columns.size].map(attribute => attribute.number()),
+  })
+
+  Model { criteria, items, ties: @ties }
+}
+
+test "rank maps are right at every weight, on numbers that span the Ints" (
+  world: WideWorld,
+  pick: u8,
+) {
+  for item in 0..world.rows.size {
+    check_rank_map(world.model(), pick % world.columns.size, item)
+  }
+}
+
+test "winners' ranges are right at every weight, on numbers that span the Ints" (world: WideWorld) {
+  for column in 0..world.columns.size { check_winner_range(world.model(), column) }
+}
+
+test "crossings are right on numbers that span the Ints" (world: WideWorld) {
+  for column in 0..world.columns.size { check_crossings(world.model(), column) }
+}
+
+// std sorts more than 20 items in another way. With a narrow spread, many crossings share a weight.
+test "all three are right on a long list" {
+  set_time_limit(120s)
+  ties = each(Ties.all)
+  (criterion_count, spread) = each((1, 3), (2, 3), (12, 1000))
+  var rng = random.new(11)
+  criteria = List.filled_by(criterion_count, at => Criterion {
+    name: "criterion {at}",
+    weight: Int.max_value() - rng.below(3),
+    better: Better.all[at % 2],
+  })
+
+  items = List.filled_by(60, at => Item {
+    name: "item {at}",
+    attributes: criteria.map(
+      _ => (rng.below(2 * spread + 1) - spread) * (Int.max_value() / spread)
+    ),
+  })
+
+  model = Model { criteria, items, ties }
+  check_crossings(model, 0)
+  check_winner_range(model, 0)
+  for item in [0, 30, 59] { check_rank_map(model, 0, item) }
+}
+
+test "first place can hold between two weights that round to the same float" {
+  most = Int.max_value()
+  criteria = ["x", "y"].map(name => Criterion { name, weight: 1 })
+  items = [
+    Item { name: "a", attributes: [1 - most, most - 2] },
+    Item { name: "b", attributes: [0, 0] },
+    Item { name: "c", attributes: [most, 1 - most] },
+  ]
+
+  model = Model { criteria, items, ties: each(Ties.all) }
+  expect model.ranking().rank_map("b", "x").map(stretch => stretch.position) == [2, 1, 2]
+  for item in 0..3 { check_rank_map(model, 0, item) }
+}
