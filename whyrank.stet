@@ -15,6 +15,9 @@ import big { Integer }
 import ./src/fraction
 import ./src/search
 
+// Any rational number. Only claims can use this.
+pub type Ratio = fraction.Ratio
+
 const least_weight = 0
 
 pub type Fraction = fraction.Fraction

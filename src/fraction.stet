@@ -1,29 +1,55 @@
 // Exact fractions of any size.
 
-import big { Integer }
+import big { Integer, Nat }
+import ./euclid { exact_gcd }
 
 // It's always in lowest terms, with a positive denominator, so `==` compares values.
 pub type Fraction { pub readonly numerator: Integer, pub readonly denominator: Integer }
+  claim @denominator.value() > 0
+  claim exact_gcd(@numerator.magnitude.value(), @denominator.value()) == 1
 
 pub Fraction is Equal
 
+// Any rational number, for use in claims. It needn't be in lowest terms.
+pub spec data Ratio { top: Int, bottom: Int } where bottom > 0
+
+pub spec fn Ratio.is_below(self, other: Ratio) -> Bool { @top * other.bottom < other.top * @bottom }
+
+pub spec fn Ratio.equals(self, other: Ratio) -> Bool { @top * other.bottom == other.top * @bottom }
+
+pub spec fn Fraction.value(self) -> Ratio {
+  Ratio { top: @numerator.value(), bottom: @denominator.value() }
+}
+
 pub fn Fraction.new(numerator: Int, denominator: Int = 1) -> Fraction {
   require denominator != 0
+  claim result.value().top * denominator == numerator * result.value().bottom
 
   Fraction.from_ratio(Integer.from_int(numerator), Integer.from_int(denominator))
 }
 
 pub fn Fraction.from_ratio(numerator: Integer, denominator: Integer) -> Fraction {
   require not denominator.is_zero()
+  claim result.value().top * denominator.value() == numerator.value() * result.value().bottom
 
-  // The divisor has the denominator's sign, so that dividing by it makes the denominator positive.
-  common = numerator.magnitude.gcd(denominator.magnitude)
-  divisor = Integer.from_sign_and_magnitude(denominator.negative, common)
-  Fraction { numerator: quotient(numerator, divisor), denominator: quotient(denominator, divisor) }
+  (top, bottom) = lowest_terms(numerator.magnitude, denominator.magnitude)
+  Fraction {
+    numerator: Integer.from_sign_and_magnitude(numerator.negative != denominator.negative, top),
+    denominator: bottom.to_integer(),
+  }
 }
 
 // Returns -1, 0 or 1, as this fraction is less than, equal to or greater than the other.
 pub fn Fraction.compare(self, other: Fraction) -> Int {
+  claim result
+    == if @value().is_below(other.value()) {
+      -1
+    } else if @value().equals(other.value()) {
+      0
+    } else {
+      1
+    }
+
   @numerator.mul(other.denominator).compare(other.numerator.mul(@denominator))
 }
 
@@ -36,7 +62,38 @@ pub Fraction is Shown {
   }
 }
 
-fn quotient(number: Integer, divisor: Integer) -> Integer {
-  division = number.div_rem_floor(divisor) else panic("a denominator's divisor is never 0")
+fn lowest_terms(top: Nat, bottom: Nat) -> (Nat, Nat) {
+  proved require bottom.value() > 0
+  claim result.1.value() > 0 and exact_gcd(result.0.value(), result.1.value()) == 1
+  claim result.0.value() * bottom.value() == top.value() * result.1.value()
+
+  common = euclid.gcd(top, bottom)
+  proof euclid.divides_both(top.value(), bottom.value())
+  reduced = (quotient(top, common), quotient(bottom, common))
+  proof euclid.scales(reduced.0.value(), reduced.1.value(), common.value())
+  reduced
+}
+
+fn quotient(number: Nat, divisor: Nat) -> Nat {
+  proved require divisor.value() > 0 and number.value() % divisor.value() == 0
+  claim result.value() * divisor.value() == number.value()
+
+  division = number.long_div_rem(divisor) else panic("a denominator's divisor is never 0")
   division.quotient
+}
+
+// Two fractions are `==` exactly when they have the same value.
+pub proof fn equals_by_value(a: Fraction, b: Fraction) {
+  claim (a == b) == a.value().equals(b.value())
+
+  if a.value().equals(b.value()) {
+    (a_size, b_size) = (a.numerator.magnitude.value(), b.numerator.magnitude.value())
+    prove a_size * b.value().bottom == b_size * a.value().bottom
+    euclid.scales(a_size, a.value().bottom, b.value().bottom)
+    euclid.scales(b_size, b.value().bottom, a.value().bottom)
+    prove a.value().bottom == b.value().bottom
+    prove a.value().top == b.value().top
+    a.numerator.equals_by_value(b.numerator)
+    a.denominator.equals_by_value(b.denominator)
+  }
 }
