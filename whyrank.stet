@@ -10,6 +10,7 @@ pub module
 must only panic explicitly
 
 part src/explain, src/sweep, src/rank_map, src/settings, src/adjust, src/promises
+part proofs/sweep
 
 import big { Integer }
 import ./src/fraction

@@ -31,6 +31,8 @@ pub fn Fraction.new(numerator: Int, denominator: Int = 1) -> Fraction {
 pub fn Fraction.from_ratio(numerator: Integer, denominator: Integer) -> Fraction {
   require not denominator.is_zero()
   claim result.value().top * denominator.value() == numerator.value() * result.value().bottom
+  claim result.numerator.magnitude.value() <= numerator.magnitude.value()
+  claim result.denominator.magnitude.value() <= denominator.magnitude.value()
 
   (top, bottom) = lowest_terms(numerator.magnitude, denominator.magnitude)
   Fraction {
@@ -66,6 +68,7 @@ fn lowest_terms(top: Nat, bottom: Nat) -> (Nat, Nat) {
   proved require bottom.value() > 0
   claim result.1.value() > 0 and exact_gcd(result.0.value(), result.1.value()) == 1
   claim result.0.value() * bottom.value() == top.value() * result.1.value()
+  claim result.0.value() <= top.value() and result.1.value() <= bottom.value()
 
   common = euclid.gcd(top, bottom)
   proof euclid.divides_both(top.value(), bottom.value())
@@ -96,4 +99,13 @@ pub proof fn equals_by_value(a: Fraction, b: Fraction) {
     a.numerator.equals_by_value(b.numerator)
     a.denominator.equals_by_value(b.denominator)
   }
+}
+
+// Rationals are in a line: any other is above the lower of two, or below the higher.
+pub proof fn order_is_linear(low: Ratio, high: Ratio, other: Ratio) {
+  claim if low.is_below(high) { low.is_below(other) or other.is_below(high) }
+
+  scaling_keeps_order(low.top * high.bottom, high.top * low.bottom, other.bottom)
+  scaling_keeps_order(low.top * other.bottom, other.top * low.bottom, high.bottom)
+  scaling_keeps_order(other.top * high.bottom, high.top * other.bottom, low.bottom)
 }

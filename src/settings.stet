@@ -9,6 +9,7 @@ type Slot = weight(Size) | attribute(Size, Size)
 
 // As one setting varies, an item's score is `intercept + slope * value`.
 type ScoreLine { intercept: Integer, slope: i128 }
+  claim -(1 << 190) < @intercept.value() < 1 << 190
 
 // Returns a ranking in which one setting has a new value. This is how a suggestion is applied.
 pub fn Ranking.with_value(self, setting: Setting, value: Int) -> Ranking fails Problem {
@@ -154,6 +155,12 @@ fn Ranking.score_lines(self, slot: Slot) -> List<ScoreLine> {
   claim result.size == @items.size
   claim every item, line in result {
     line.slope == @exact_slope(slot, item) and line.intercept.value() == @score_if(slot, 0, item)
+  }
+
+  prove every item in @items {
+    -(1 << 189) < exact_score(@criteria, item.attributes) < 1 << 189
+  } by {
+    score_is_bounded(@criteria, item.attributes)
   }
 
   List.filled_by(@items.size, item => {
