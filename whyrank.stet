@@ -10,7 +10,7 @@ pub module
 must only panic explicitly
 
 part src/explain, src/sweep, src/rank_map, src/settings, src/adjust, src/promises
-part proofs/sweep
+part proofs/sweep, proofs/stretches, proofs/rank_map
 
 import big { Integer }
 import ./src/fraction

@@ -14,62 +14,229 @@ pub data WinnerRange { winner: Text, weights: Span }
 // Returns the item's positions as the criterion's weight goes up from 0. Every weight is in exactly
 // one stretch, and neighboring stretches have different positions.
 pub fn Ranking.rank_map(self, item: Str, criterion: Str) -> List<Stretch> fails Problem {
-  at = @item_index(item)
-  stretches(@score_lines(@slot(:weight(criterion))), at, @ties)
+  claim fails == (@item_index(item) fails _ or @criterion_index(criterion) fails _)
+  claim if succeeds { is_tidy(result) }
+  claim if succeeds {
+    every weight: Ratio {
+      @maps(result, @item_index(item), @criterion_index(criterion), weight)
+    }
+  }
+
+  @map_of(@item_index(item), @criterion_index(criterion))
 }
 
 // Returns the item that has position 1, and all the values of the criterion's weight at which it
 // keeps it. If several share position 1, it's the first that was listed. Returns none if no item
 // has position 1, because there are no items or the best are tied under `share_worse`.
 pub fn Ranking.winner_range(self, criterion: Str) -> WinnerRange? fails Problem {
-  slot = @slot(:weight(criterion))
+  column = @criterion_index(criterion)
   best = try @best_first().first()
   if @position_of(best) != 1 { return none }
 
   // Each rival is ahead on just one side of its crossing, so there's only one such stretch.
-  map = stretches(@score_lines(slot), best, @ties)
+  map = @map_of(best, column)
   held = map.first_where(stretch => stretch.position == 1) else panic("the winner is never first")
   WinnerRange { winner: @items[best].name, weights: held.weights }
 }
 
 pub fn Span.has(self, weight: Fraction) -> Bool {
+  claim result == @covers(weight.value())
+
+  proof fraction.equals_by_value(weight, @from.weight)
   has_begun = weight.compare(@from.weight) > 0 or (@from.is_included and weight == @from.weight)
   to = @to else return has_begun
+  proof fraction.equals_by_value(weight, to.weight)
   has_begun and (weight.compare(to.weight) < 0 or (to.is_included and weight == to.weight))
 }
 
-fn stretches(lines: [ScoreLine], item: Size, ties: Ties) -> List<Stretch> {
-  require item < lines.size
+// What an item's position would be if one criterion had this weight.
+pub spec fn Ranking.position_at(self, item: Int, column: Int, weight: Ratio) -> Int {
+  1 + range_list(0, @items.size).count(rival => {
+    beats(@ties, rival, @score_at(rival, column, weight), item, @score_at(item, column, weight))
+  })
+}
 
-  var position = position_just_below_zero(lines, item, ties), map = List<Stretch>()
+pub spec fn Span.covers(self, weight: Ratio) -> Bool {
+  @from.has_begun(weight)
+    and if @to is some(to) {
+      weight.is_below(to.weight.value()) or (to.is_included and weight.equals(to.weight.value()))
+    }
+}
+
+spec fn Bound.has_begun(self, weight: Ratio) -> Bool {
+  @weight.value().is_below(weight) or (@is_included and weight.equals(@weight.value()))
+}
+
+spec fn Bound.starts_before(self, other: Bound) -> Bool {
+  @weight.value().is_below(other.weight.value())
+    or (@weight.value().equals(other.weight.value()) and @is_included and not other.is_included)
+}
+
+// The positions of all the stretches that have this weight.
+spec fn positions_at(map: [Stretch], weight: Ratio) -> [Int] {
+  map.filter(stretch => stretch.weights.covers(weight)).map(stretch => stretch.position)
+}
+
+// A negative weight is in no stretch. Any other is in just one, which has the item's true position.
+spec fn Ranking.maps(self, map: [Stretch], item: Int, column: Int, weight: Ratio) -> Bool {
+  positions_at(map, weight)
+    == if weight.top >= 0 { [@position_at(item, column, weight)] } else { [] }
+}
+
+// No stretch is empty, and each ends where the next begins, with a different position. The last has
+// no end.
+spec fn is_tidy(map: [Stretch]) -> Bool {
+  (every at in 1..map.size { map[at - 1].leads_to(map[at]) })
+    and if map.last() is some(last) { last.weights.to is none }
+}
+
+spec fn Stretch.leads_to(self, next: Stretch) -> Bool {
+  start = next.weights.from
+  @position != next.position
+    and @weights.from.starts_before(start)
+    and @weights.to is some(end)
+    and identical(end.weight, start.weight)
+    and end.is_included != start.is_included
+}
+
+fn Ranking.map_of(self, item: Size, column: Size) -> List<Stretch> {
+  proved require item < @items.size and column < @criteria.size
+  claim is_tidy(result) and every weight: Ratio { @maps(result, item, column, weight) }
+
+  lines = @weight_lines(column)
   meetings = meetings_with(lines, item)
-  zero = Fraction(0)
-  if meetings.first()?.weight != zero {
-    continue_map(edit map, Bound { weight: zero, is_included: true }, position)
-  }
-
-  for together in meetings.chunks_by(meeting => meeting.weight) {
-    weight = together[0].weight
-    passed = together.count(meeting => meeting.rising == item)
-    lost_ties = together.count(meeting => ties.favors(meeting.rival_of(item), item))
-
-    // This is the position if the item were ahead of all the rivals that it meets here.
-    best_case = Size.of(position - passed) else panic("a rival that's passed was ahead")
-    continue_map(edit map, Bound { weight, is_included: true }, best_case + lost_ties)
-    position = best_case + together.size - passed
-    continue_map(edit map, Bound { weight, is_included: false }, position)
+  proof the_passed_start_ahead(lines, meetings, item, @ties)
+  map = stretches(meetings, item, @ties, position_just_below_zero(lines, item, @ties))
+  prove every weight: Ratio { @maps(map, item, column, weight) } by {
+    meetings_give_position(self, column, lines, meetings, item, weight)
   }
 
   map
 }
 
+// Follows the item through its meetings, from the position that it has before any of them.
+fn stretches(meetings: [Meeting], item: Size, ties: Ties, start: Int) -> List<Stretch> {
+  proved require are_in_order(meetings)
+    and every meeting in meetings { meeting.weight.value().top >= 0 }
+  proved require meetings.count(meeting => meeting.rising == item) < start <= Size.max_items() + 1
+  claim is_tidy(result)
+  claim every weight: Ratio { has_swept(result, meetings, item, ties, start, weight) }
+
+  var position = start, map = List<Stretch>()
+  zero = Fraction(0)
+  proof if meetings.size > 0 { fraction.equals_by_value(meetings[0].weight, zero) }
+  if meetings.first()?.weight != zero {
+    continue_map(edit map, Bound { weight: zero, is_included: true }, position)
+  }
+
+  groups = meetings.chunks_by(meeting => meeting.weight)
+  spec var done = 0
+  for at, together in groups {
+    invariant 0 <= done <= meetings.size
+    invariant identical(groups[at..], meetings[done..].chunks_by(meeting => meeting.weight))
+    invariant position == position_after(meetings[..done], item, start)
+    invariant if 0 < done < meetings.size { meetings[done - 1].is_before(meetings[done]) }
+    invariant is_tidy(map)
+    invariant if done < meetings.size { all_start_below(map, meetings[done].weight.value()) }
+    invariant every weight: Ratio {
+      if done > 0 or map.size > 0 or weight.top < 0 {
+        has_swept(map, meetings[..done], item, ties, start, weight)
+      }
+    }
+
+    invariant if done == 0 and map.size == 0 {
+      meetings.size > 0 and meetings[0].weight.value().top == 0
+    }
+
+    proof next_group(meetings, done)
+    prove is_group(meetings, done, together)
+    prove together.count(meeting => meeting.rising == item) < position by {
+      position_stays_positive(meetings, done, together, item, start)
+    }
+
+    position = cross(edit map, together, item, ties, position)
+    prove every weight: Ratio {
+      has_swept(map, meetings[..done + together.size], item, ties, start, weight)
+    } by {
+      one_more_group(meetings, done, together, item, ties, start, weight)
+    }
+
+    spec done += together.size
+    prove if done < meetings.size {
+      every stretch in map {
+        stretch.weights.from.weight.value().is_below(meetings[done].weight.value())
+      }
+    } by {
+      prove every stretch in map {
+        stretch.weights.from.weight.value().is_below(meetings[done].weight.value())
+      } by {
+        fraction.order_is_linear(
+          together[0].weight.value(),
+          meetings[done].weight.value(),
+          stretch.weights.from.weight.value(),
+        )
+      }
+    }
+  }
+
+  map
+}
+
+// Records what happens at one weight, where the item meets these rivals, and returns its position
+// after that.
+fn cross(
+  edit map: List<Stretch>,
+  together: [Meeting],
+  item: Size,
+  ties: Ties,
+  position: Int,
+) -> Int {
+  proved require together.size > 0
+    and is_tidy(map)
+    and all_start_below(map, together[0].weight.value())
+  proved require together.count(meeting => meeting.rising == item)
+    < position
+    <= 2 * Size.max_items() + 1
+  claim result == position_after(together, item, position)
+  claim is_tidy(map) and every stretch in map {
+    not together[0].weight.value().is_below(stretch.weights.from.weight.value())
+  }
+
+  claim every other: Ratio {
+    positions_at(map, other)
+      == if other.is_below(together[0].weight.value()) {
+        positions_at(old map, other)
+      } else if other.equals(together[0].weight.value()) {
+        [position_among(together, item, ties, position)]
+      } else {
+        [result]
+      }
+  }
+
+  weight = together[0].weight
+  passed = together.count(meeting => meeting.rising == item)
+  lost_ties = together.count(meeting => ties.favors(meeting.rival_of(item), item))
+
+  // This is the position if the item were ahead of all the rivals that it meets here.
+  best_case = position - passed
+  after = best_case + together.size - passed
+  continue_map(edit map, Bound { weight, is_included: true }, best_case + lost_ties)
+  continue_map(edit map, Bound { weight, is_included: false }, after)
+  after
+}
+
 // The sweep starts from here, so that a crossing at 0 is handled like any other.
 fn position_just_below_zero(lines: [ScoreLine], item: Size, ties: Ties) -> Int {
   require item < lines.size
+  claim result == starting_position(lines, item, ties)
 
   ours = lines[item]
   var position = 1
   for rival, theirs in lines {
+    invariant position
+      == 1 + range_list(0, rival).count(other => starts_ahead(lines, other, item, ties))
+
+    proof theirs.intercept.equals_by_value(ours.intercept)
     is_ahead = if theirs.intercept != ours.intercept {
       theirs.intercept.compare(ours.intercept) > 0
     } else if theirs.slope != ours.slope {
@@ -86,12 +253,35 @@ fn position_just_below_zero(lines: [ScoreLine], item: Size, ties: Ties) -> Int {
 
 // Records the item's position from a weight onward. If that's a change, it ends the last stretch.
 fn continue_map(edit map: List<Stretch>, from: Bound, position: Int) {
+  proved require is_tidy(map) and all_start_before(map, from)
+  claim is_tidy(map) and map.size > 0
+  claim every stretch in map { not from.starts_before(stretch.weights.from) }
+  claim every weight: Ratio {
+    positions_at(map, weight)
+      == if from.has_begun(weight) { [position] } else { positions_at(old map, weight) }
+  }
+
+  spec before = map
+  prove every weight: Ratio {
+    if from.has_begun(weight) and map.size > 0 { is_in_last(map, weight) }
+  } by {
+    only_the_last_reaches(map, from, weight)
+  }
+
   if edit map.last() is some(last) {
     if last.position == position { return }
     last.weights.to = Bound { weight: from.weight, is_included: not from.is_included }
   }
 
   map.push(Stretch { position, weights: Span { from, to: none } })
+  prove is_extended(before, map, from, position)
+  proof extending_stays_tidy(before, map, from, position)
+  prove every weight: Ratio {
+    positions_at(map, weight)
+      == if from.has_begun(weight) { [position] } else { positions_at(before, weight) }
+  } by {
+    extending_keeps_the_rest(before, map, from, position, weight)
+  }
 }
 
 fn Meeting.rival_of(self, item: Size) -> Size {
