@@ -10,7 +10,7 @@ pub module
 must only panic explicitly
 
 part src/explain, src/sweep, src/rank_map, src/settings, src/adjust, src/promises
-part proofs/sweep, proofs/stretches, proofs/rank_map
+part proofs/sweep, proofs/stretches, proofs/rank_map, proofs/winner
 
 import big { Integer }
 import ./src/fraction
@@ -172,6 +172,12 @@ pub spec fn Ranking.exact_position(self, item: Int) -> Int {
   1 + range_list(0, @items.size).count(rival => @outranks(rival, item))
 }
 
+spec fn Ranking.is_listed_above(self, a: Int, b: Int) -> Bool {
+  if not (0 <= a < @items.size and 0 <= b < @items.size) { return false }
+  theirs = exact_score(@criteria, @items[a].attributes)
+  beats(:listed_first, a, theirs, b, exact_score(@criteria, @items[b].attributes))
+}
+
 pub spec fn is_well_formed(criteria: [Criterion], items: [Item]) -> Bool {
   criteria.size > 0
     and has_distinct_names(criteria, items)
@@ -318,6 +324,11 @@ fn Ranking.position_of(self, item: Size) -> Int {
 
 // Returns the items' indexes, from the highest score to the lowest.
 fn Ranking.best_first(self) -> List<Int> {
+  claim is_permutation(result, range_list(0, @items.size))
+  claim result.size == @items.size and every item in result { 0 <= item < @items.size }
+  claim every item in 0..@items.size { result.has(item) }
+  claim result.sorted((a, b) => @is_listed_above(a, b))
+
   var order = List.filled_by(@items.size, at => at)
   order.sort_with((a, b) => @scores[a].compare(@scores[b]) > 0)
   order

@@ -29,14 +29,33 @@ pub fn Ranking.rank_map(self, item: Str, criterion: Str) -> List<Stretch> fails 
 // keeps it. If several share position 1, it's the first that was listed. Returns none if no item
 // has position 1, because there are no items or the best are tied under `share_worse`.
 pub fn Ranking.winner_range(self, criterion: Str) -> WinnerRange? fails Problem {
+  claim fails == (@criterion_index(criterion) fails _)
+  claim if succeeds and result is none {
+    every item in 0..@items.size { @exact_position(item) != 1 }
+  }
+
+  claim if succeeds and result is some(range) {
+    @item_index(range.winner) returns winner and @is_winner(winner) and every weight: Ratio {
+      range.weights.covers(weight) == @wins_at(winner, @criterion_index(criterion), weight)
+    }
+  }
+
   column = @criterion_index(criterion)
   best = try @best_first().first()
+  proof only_the_best_can_win(self, best)
   if @position_of(best) != 1 { return none }
 
   // Each rival is ahead on just one side of its crossing, so there's only one such stretch.
   map = @map_of(best, column)
-  held = map.first_where(stretch => stretch.position == 1) else panic("the winner is never first")
-  WinnerRange { winner: @items[best].name, weights: held.weights }
+  proof the_winner_has_a_stretch(self, map, best, column)
+  held = map.find_where(stretch => stretch.position == 1) else panic("the winner is never first")
+  prove every weight: Ratio {
+    map[held].weights.covers(weight) == @wins_at(best, column, weight)
+  } by {
+    first_place_is_not_regained(self, map, best, column, held, weight)
+  }
+
+  WinnerRange { winner: @items[best].name, weights: map[held].weights }
 }
 
 pub fn Span.has(self, weight: Fraction) -> Bool {
@@ -51,9 +70,19 @@ pub fn Span.has(self, weight: Fraction) -> Bool {
 
 // What an item's position would be if one criterion had this weight.
 pub spec fn Ranking.position_at(self, item: Int, column: Int, weight: Ratio) -> Int {
-  1 + range_list(0, @items.size).count(rival => {
-    beats(@ties, rival, @score_at(rival, column, weight), item, @score_at(item, column, weight))
-  })
+  1 + range_list(0, @items.size).count(rival => @outranks_at(rival, item, column, weight))
+}
+
+spec fn Ranking.outranks_at(self, rival: Int, item: Int, column: Int, weight: Ratio) -> Bool {
+  beats(@ties, rival, @score_at(rival, column, weight), item, @score_at(item, column, weight))
+}
+
+spec fn Ranking.is_winner(self, item: Int) -> Bool {
+  @exact_position(item) == 1 and every earlier in 0..item { @exact_position(earlier) != 1 }
+}
+
+spec fn Ranking.wins_at(self, item: Int, column: Int, weight: Ratio) -> Bool {
+  weight.top >= 0 and @position_at(item, column, weight) == 1
 }
 
 pub spec fn Span.covers(self, weight: Ratio) -> Bool {
