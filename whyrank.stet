@@ -6,7 +6,9 @@
 
 pub module
 
-// The numbers may be any Ints, so every sum, product and index has to be proved to fit.
+// The numbers may be any Ints, so every sum, product and index has to be proved to fit. Each call
+// also claims that it never reaches a `panic` line. Some allow "deep recursion", since `big`
+// multiplies and divides long numbers by halves. Nothing here is recursive.
 must only panic explicitly
 
 part src/explain, src/sweep, src/rank_map, src/settings, src/adjust, src/promises
@@ -105,6 +107,8 @@ pub fn Ranking.new(
   take items: List<Item>,
   ties: Ties = :listed_first,
 ) -> Ranking fails Problem {
+  claim never panics
+  claim terminates
   claim succeeds == is_well_formed(old criteria, old items)
   claim if succeeds {
     result.criteria == old criteria and result.items == old items and result.ties == ties
@@ -117,6 +121,8 @@ pub fn Ranking.new(
 
 // Returns 1 plus the number of rivals that are ahead of the item.
 pub fn Ranking.position(self, item: Str) -> Int fails Problem {
+  claim never panics
+  claim terminates
   claim fails == (@item_index(item) fails _)
   claim if succeeds { result == @exact_position(@item_index(item)) }
 
@@ -125,6 +131,9 @@ pub fn Ranking.position(self, item: Str) -> Int fails Problem {
 
 // Returns every item, best first. Those with equal scores stay in the order they were listed.
 pub fn Ranking.standings(self) -> List<Standing> {
+  claim never panics
+  claim terminates
+
   var standings = List<Standing>()
   for tied in @best_first().chunks_by(at => @scores[at]) {
     above = standings.size

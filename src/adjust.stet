@@ -16,6 +16,8 @@ pub data Adjustment { setting: Setting, outcome: Outcome }
 // the wanted position or better. Of two that are equally near, it's the lower. The setting may be
 // any weight, or any item's attribute.
 pub fn Ranking.adjust(self, item: Str, wanted: Int, setting: Setting) -> Outcome fails Problem {
+  claim never panics except ["deep recursion"]
+  claim terminates
   claim succeeds == (@item_index(item) returns _ and wanted >= 1 and @slot(setting) returns _)
   claim if succeeds { @answers(result, @item_index(item), wanted, setting) }
 
@@ -36,6 +38,8 @@ pub fn Ranking.adjust(self, item: Str, wanted: Int, setting: Setting) -> Outcome
 // smallest to the largest, then the settings that can't do it, and then the locked ones. Among
 // equals, weights come before attributes, each in the criteria's order.
 pub fn Ranking.adjustments(self, item: Str, wanted: Int) -> List<Adjustment> fails Problem {
+  claim never panics except ["deep recursion"]
+  claim terminates
   claim fails == (@item_index(item) fails _ or wanted < 1)
   claim if succeeds {
     every each in result {
@@ -78,6 +82,8 @@ pub fn Ranking.adjustments(self, item: Str, wanted: Int) -> List<Adjustment> fai
 // Returns the smallest change to any weight or any of the item's own attributes. It's `:locked` if
 // all of those are, and `:impossible` if some aren't and none of them can do it.
 pub fn Ranking.smallest_change(self, item: Str, wanted: Int) -> Outcome fails Problem {
+  claim never panics except ["deep recursion"]
+  claim terminates
   claim fails == (@item_index(item) fails _ or wanted < 1)
   claim if succeeds {
     (result is :already_there) == (@exact_position(@item_index(item)) <= wanted)
@@ -109,6 +115,8 @@ pub fn Ranking.smallest_change(self, item: Str, wanted: Int) -> Outcome fails Pr
 
 // How far the setting moves, which may be more than an Int holds.
 pub fn Change.distance(self) -> i128 {
+  claim never panics
+  claim terminates
   claim result == search.gap(@from, @to)
 
   search.distance(@from, @to)

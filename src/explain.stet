@@ -29,6 +29,9 @@ pub table Lead          | description: Str {
 }
 
 pub fn Ranking.explain(self, item: Str) -> Explanation fails Problem {
+  claim never panics
+  claim terminates
+
   at = @item_index(item)
   ours = @items[at].attributes
   order = @best_first()
@@ -49,6 +52,8 @@ pub fn Ranking.explain(self, item: Str) -> Explanation fails Problem {
 // Returns the rivals that are strictly better than the item on every criterion, in the order they
 // were listed. No weights can lift the item past them, unless all of the weights are 0.
 pub fn Ranking.leaders_over(self, item: Str) -> List<Text> fails Problem {
+  claim never panics
+  claim terminates
   claim fails == (@item_index(item) fails _)
   claim if succeeds {
     ours = @items[@item_index(item)]

@@ -23,6 +23,8 @@ pub spec fn Fraction.value(self) -> Ratio {
 
 pub fn Fraction.new(numerator: Int, denominator: Int = 1) -> Fraction {
   require denominator != 0
+  claim never panics
+  claim terminates
   claim result.value().top * denominator == numerator * result.value().bottom
 
   Fraction.from_ratio(Integer.from_int(numerator), Integer.from_int(denominator))
@@ -30,6 +32,8 @@ pub fn Fraction.new(numerator: Int, denominator: Int = 1) -> Fraction {
 
 pub fn Fraction.from_ratio(numerator: Integer, denominator: Integer) -> Fraction {
   require not denominator.is_zero()
+  claim never panics
+  claim terminates
   claim result.value().top * denominator.value() == numerator.value() * result.value().bottom
   claim result.numerator.magnitude.value() <= numerator.magnitude.value()
   claim result.denominator.magnitude.value() <= denominator.magnitude.value()
@@ -43,6 +47,8 @@ pub fn Fraction.from_ratio(numerator: Integer, denominator: Integer) -> Fraction
 
 // Returns -1, 0 or 1, as this fraction is less than, equal to or greater than the other.
 pub fn Fraction.compare(self, other: Fraction) -> Int {
+  claim never panics except ["deep recursion"]
+  claim terminates
   claim result
     == if @value().is_below(other.value()) {
       -1
@@ -56,7 +62,12 @@ pub fn Fraction.compare(self, other: Fraction) -> Int {
 }
 
 // Returns the nearest float, as for drawing a chart, or none if that would be infinite.
-pub fn Fraction.to_float(self) -> F64? { @numerator.divide_to_float(@denominator) }
+pub fn Fraction.to_float(self) -> F64? {
+  claim never panics except ["deep recursion"]
+  claim terminates
+
+  @numerator.divide_to_float(@denominator)
+}
 
 pub Fraction is Shown {
   fn text(self) -> Text {

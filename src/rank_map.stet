@@ -14,6 +14,8 @@ pub data WinnerRange { winner: Text, weights: Span }
 // Returns the item's positions as the criterion's weight goes up from 0. Every weight is in exactly
 // one stretch, and neighboring stretches have different positions.
 pub fn Ranking.rank_map(self, item: Str, criterion: Str) -> List<Stretch> fails Problem {
+  claim never panics except ["deep recursion"]
+  claim terminates
   claim fails == (@item_index(item) fails _ or @criterion_index(criterion) fails _)
   claim if succeeds { is_tidy(result) }
   claim if succeeds {
@@ -29,6 +31,8 @@ pub fn Ranking.rank_map(self, item: Str, criterion: Str) -> List<Stretch> fails 
 // keeps it. If several share position 1, it's the first that was listed. Returns none if no item
 // has position 1, because there are no items or the best are tied under `share_worse`.
 pub fn Ranking.winner_range(self, criterion: Str) -> WinnerRange? fails Problem {
+  claim never panics except ["deep recursion"]
+  claim terminates
   claim fails == (@criterion_index(criterion) fails _)
   claim if succeeds and result is none {
     every item in 0..@items.size { @exact_position(item) != 1 }
@@ -59,6 +63,8 @@ pub fn Ranking.winner_range(self, criterion: Str) -> WinnerRange? fails Problem 
 }
 
 pub fn Span.has(self, weight: Fraction) -> Bool {
+  claim never panics except ["deep recursion"]
+  claim terminates
   claim result == @covers(weight.value())
 
   proof fraction.equals_by_value(weight, @from.weight)

@@ -128,6 +128,7 @@ fn intervals_ahead(leads: [Lead], limits: Interval) -> List<Interval> {
 
 // Returns the values within the limits at which the rival is ahead, or none if there aren't any.
 fn Lead.positive_within(self, limits: Interval) -> Interval? {
+  claim never panics except ["deep recursion"]
   claim every value: Int {
     (result is some(interval) and interval.has(value))
       == (limits.has(value) and @is_positive_at(value))
@@ -158,6 +159,8 @@ fn Lead.at(self, value: Int) -> Integer {
 // Returns the last value at which the lead is positive, going in the direction that it shrinks. The
 // caller has seen it change sign between two Ints.
 fn Lead.last_positive(self) -> Int {
+  proved require @is_positive_at(Int.min_value()) != @is_positive_at(Int.max_value())
+  claim never panics except ["deep recursion"]
   claim every value: Int {
     @is_positive_at(value) == if @slope < 0 { value <= result } else { value >= result }
   }
@@ -165,6 +168,11 @@ fn Lead.last_positive(self) -> Int {
   rate = Integer.from_i128(@slope).abs()
   division = @intercept.sub_int(1).div_rem_floor(rate) else panic("a lead that changes has a slope")
   last = if @slope < 0 { division.quotient } else { division.quotient.neg() }
+  prove rate.value() == max(@slope, -@slope)
+  prove every value: Int {
+    @is_positive_at(value) == if @slope < 0 { value <= last.value() } else { value >= last.value() }
+  }
+
   last.to_int() else panic("the lead ends between two Ints")
 }
 

@@ -13,6 +13,8 @@ type ScoreLine { intercept: Integer, slope: i128 }
 
 // Returns a ranking in which one setting has a new value. This is how a suggestion is applied.
 pub fn Ranking.with_value(self, setting: Setting, value: Int) -> Ranking fails Problem {
+  claim never panics
+  claim terminates
   claim succeeds == (@slot(setting) returns slot and @allows(slot, value))
   claim if succeeds { @becomes(result, @slot(setting), value) }
 

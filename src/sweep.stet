@@ -15,6 +15,8 @@ type Meeting { weight: Fraction, rising: Size, falling: Size }
 // Returns every crossing as the criterion's weight goes up from 0, in order. There may be one for
 // each pair of items, so for a long list, use `crossings_of`.
 pub fn Ranking.crossings(self, criterion: Str) -> List<Crossing> fails Problem {
+  claim never panics except ["deep recursion"]
+  claim terminates
   claim fails == (@criterion_index(criterion) fails _)
   claim if succeeds { @are_crossings(result, @criterion_index(criterion)) }
   claim if succeeds {
@@ -36,6 +38,8 @@ pub fn Ranking.crossings(self, criterion: Str) -> List<Crossing> fails Problem {
 
 // Returns the crossings that one item takes part in, in order.
 pub fn Ranking.crossings_of(self, item: Str, criterion: Str) -> List<Crossing> fails Problem {
+  claim never panics except ["deep recursion"]
+  claim terminates
   claim fails == (@item_index(item) fails _ or @criterion_index(criterion) fails _)
   claim if succeeds { @are_crossings(result, @criterion_index(criterion)) }
   claim if succeeds {
