@@ -215,19 +215,19 @@ spec fn true_shift(lines: [ScoreLine], rival: Int, item: Int, ties: Ties, weight
     - Int(starts_ahead(lines, rival, item, ties))
 }
 
-proof fn lines_trade_places(rising: ScoreLine, falling: ScoreLine, tie: Ratio, weight: Ratio) {
-  require rising.slope > falling.slope, rising.at(tie) == falling.at(tie)
-  claim (rising.at(weight) < falling.at(weight)) == weight.is_below(tie)
-  claim (rising.at(weight) == falling.at(weight)) == weight.equals(tie)
+proof fn a_gap_closes_once(gap: Int, rate: Int, tie: Ratio, weight: Ratio) {
+  require rate > 0, rate * tie.top == gap * tie.bottom
 
-  rate = rising.slope - falling.slope
-  prove (rising.at(weight) - falling.at(weight)) * tie.bottom
-      == (weight.top * tie.bottom - tie.top * weight.bottom) * rate by {
-    big.multiply_both_sides(weight.bottom, rising.at(tie), falling.at(tie))
+  spec lead = rate * weight.top - gap * weight.bottom
+  claim (lead < 0) == weight.is_below(tie) and (lead == 0) == weight.equals(tie)
+
+  beyond = weight.top * tie.bottom - tie.top * weight.bottom
+  prove lead * tie.bottom == beyond * rate by {
+    big.multiply_both_sides(weight.bottom, rate * tie.top, gap * tie.bottom)
   }
 
-  scaling_keeps_order(rising.at(weight) - falling.at(weight), 0, tie.bottom)
-  scaling_keeps_order(weight.top * tie.bottom - tie.top * weight.bottom, 0, rate)
+  scaling_keeps_order(lead, 0, tie.bottom)
+  scaling_keeps_order(beyond, 0, rate)
 }
 
 proof fn shift_is_true(lines: [ScoreLine], meeting: Meeting, item: Int, ties: Ties, weight: Ratio) {
@@ -235,7 +235,9 @@ proof fn shift_is_true(lines: [ScoreLine], meeting: Meeting, item: Int, ties: Ti
   claim meeting.shift(item, ties, weight)
     == true_shift(lines, meeting.other(item), item, ties, weight)
 
-  lines_trade_places(lines[meeting.rising], lines[meeting.falling], meeting.weight.value(), weight)
+  (rising, falling) = (lines[meeting.rising], lines[meeting.falling])
+  gap = falling.intercept.value() - rising.intercept.value()
+  a_gap_closes_once(gap, rising.slope - falling.slope, meeting.weight.value(), weight)
 }
 
 proof fn no_meeting_no_shift(lines: [ScoreLine], rival: Int, item: Int, ties: Ties, weight: Ratio) {

@@ -95,6 +95,53 @@ pub proof fn locks_hold(ranking: Ranking, setting: Setting, value: Int) {
   }
 }
 
+// If a caller really sets a weight, the item has the position that the rank map showed there.
+pub proof fn the_rank_map_comes_true(ranking: Ranking, item: Str, criterion: Text, weight: Int) {
+  claim if ranking.rank_map(item, criterion) returns map
+      and ranking.with_value(:weight(criterion), weight) returns changed {
+    positions_at(map, Ratio { top: weight, bottom: 1 }) == [changed.position(item)]
+  }
+
+  prediction_holds(ranking, item, :weight(criterion), weight)
+  if ranking.item_index(item) returns at and ranking.criterion_index(criterion) returns column {
+    whole_weights_agree(ranking, at, column, weight)
+  }
+}
+
+// Below a crossing's weight `falling` scores more, and above it `rising` does.
+pub proof fn items_trade_places(ranking: Ranking, criterion: Str, at: Size, weight: Ratio) {
+  claim if ranking.crossings(criterion) returns crossings and crossings.get(at) is some(crossing) {
+    column = ranking.criterion_index(criterion)
+    rising = ranking.score_at(ranking.item_index(crossing.rising), column, weight)
+    falling = ranking.score_at(ranking.item_index(crossing.falling), column, weight)
+    (rising < falling) == weight.is_below(crossing.weight.value())
+      and (rising > falling) == crossing.weight.value().is_below(weight)
+  }
+
+  if ranking.crossings(criterion) returns crossings and crossings.get(at) is some(crossing) {
+    column = ranking.criterion_index(criterion)
+    (rising, falling) = (ranking.item_index(crossing.rising), ranking.item_index(crossing.falling))
+    prove ranking.has_pair(crossings, rising, falling)
+    zero = Ratio { top: 0, bottom: 1 }
+    head_start = ranking.score_at(falling, column, zero) - ranking.score_at(rising, column, zero)
+    rate = ranking.exact_merit(rising, column) - ranking.exact_merit(falling, column)
+    a_gap_closes_once(head_start, rate, crossing.weight.value(), weight)
+  }
+}
+
+// The claims on suggestions and those on rank maps each have their own term for a position.
+proof fn whole_weights_agree(ranking: Ranking, item: Size, column: Size, weight: Int) {
+  require item < ranking.items.size, column < ranking.criteria.size
+
+  spec whole = Ratio { top: weight, bottom: 1 }
+  claim ranking.position_at(item, column, whole)
+    == ranking.position_if(:weight(column), weight, item)
+
+  prove every at in 0..ranking.items.size {
+    ranking.score_at(at, column, whole) == ranking.score_if(:weight(column), weight, at)
+  }
+}
+
 // The search predicts positions from straight lines. This shows that scoring afresh agrees.
 proof fn prediction_holds(ranking: Ranking, item: Str, setting: Setting, value: Int) {
   claim if ranking.with_value(setting, value) returns changed {
