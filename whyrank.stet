@@ -12,7 +12,7 @@ pub module
 must only panic explicitly
 
 part src/explain, src/sweep, src/rank_map, src/settings, src/adjust, src/promises
-part proofs/sweep, proofs/stretches, proofs/rank_map, proofs/winner
+part proofs/standings, proofs/sweep, proofs/stretches, proofs/rank_map, proofs/winner
 
 import big { Integer }
 import ./src/fraction
@@ -133,11 +133,21 @@ pub fn Ranking.position(self, item: Str) -> Int fails Problem {
 pub fn Ranking.standings(self) -> List<Standing> {
   claim never panics
   claim terminates
+  claim result.size == @items.size and @are_standings(result, @best_first())
 
+  order = @best_first()
+  groups = order.chunks_by(at => @scores.get(at))
   var standings = List<Standing>()
-  for tied in @best_first().chunks_by(at => @scores[at]) {
+  for group, tied in groups {
+    invariant @are_standings(standings, order) and @changes_at(order, standings.size)
+    invariant identical(groups[group..], order[standings.size..].chunks_by(at => @scores.get(at)))
+
     above = standings.size
-    for at in tied {
+    proof next_tie(self, order, above)
+    for within, at in tied {
+      invariant standings.size == above + within and @are_standings(standings, order)
+
+      proof position_in_a_tie(self, order, above, above + tied.size, standings.size)
       position = match @ties {
         :listed_first => standings.size + 1
         :share_better => above + 1
@@ -179,6 +189,23 @@ pub spec fn beats(ties: Ties, rival: Int, theirs: Int, item: Int, ours: Int) -> 
 
 pub spec fn Ranking.exact_position(self, item: Int) -> Int {
   1 + range_list(0, @items.size).count(rival => @outranks(rival, item))
+}
+
+// Whether each standing has the name, position and score of the item at its place in the order.
+spec fn Ranking.are_standings(self, standings: [Standing], order: [Int]) -> Bool {
+  standings.size <= order.size and every place, standing in standings {
+    @items.get(order[place]) is some(item)
+      and standing.item == item.name
+      and standing.position == @exact_position(order[place])
+      and standing.score.value() == exact_score(@criteria, item.attributes)
+  }
+}
+
+spec fn Ranking.is_best_first(self, order: [Int]) -> Bool {
+  is_permutation(order, range_list(0, @items.size))
+    and order.size == @items.size
+    and (every item in order { 0 <= item < @items.size })
+    and order.sorted((a, b) => @is_listed_above(a, b))
 }
 
 spec fn Ranking.is_listed_above(self, a: Int, b: Int) -> Bool {
@@ -333,10 +360,8 @@ fn Ranking.position_of(self, item: Size) -> Int {
 
 // Returns the items' indexes, from the highest score to the lowest.
 fn Ranking.best_first(self) -> List<Int> {
-  claim is_permutation(result, range_list(0, @items.size))
-  claim result.size == @items.size and every item in result { 0 <= item < @items.size }
+  claim @is_best_first(result)
   claim every item in 0..@items.size { result.has(item) }
-  claim result.sorted((a, b) => @is_listed_above(a, b))
 
   var order = List.filled_by(@items.size, at => at)
   order.sort_with((a, b) => @scores[a].compare(@scores[b]) > 0)

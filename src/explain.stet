@@ -31,6 +31,11 @@ pub table Lead          | description: Str {
 pub fn Ranking.explain(self, item: Str) -> Explanation fails Problem {
   claim never panics
   claim terminates
+  claim fails == (@item_index(item) fails _)
+  claim if succeeds { result.position == @exact_position(@item_index(item)) }
+  claim if succeeds {
+    every rival in result.ahead { @describes(rival, @item_index(item)) }
+  }
 
   at = @item_index(item)
   ours = @items[at].attributes
@@ -78,6 +83,13 @@ pub spec fn is_better_on_all(criteria: [Criterion], rival: Item, item: Item) -> 
     }
 }
 
+// Whether this rival really is ahead, and is said to lead on every criterion exactly when it does.
+spec fn Ranking.describes(self, rival: Rival, item: Int) -> Bool {
+  @item_index(rival.name) returns at
+    and @outranks(at, item)
+    and (rival.lead is :leads_on_all) == is_better_on_all(@criteria, @items[at], @items[item])
+}
+
 // Returns how much better the rival's attribute is than the item's, before it's weighted.
 fn Criterion.advantage(self, theirs: Int, ours: Int) -> i128 { @merit(theirs) - @merit(ours) }
 
@@ -98,6 +110,7 @@ fn lead_over(criteria: [Criterion], rival: Item, item: Item) -> Lead {
 
 fn Ranking.compared(self, rival: Size, item: Size) -> Rival {
   require rival < @items.size, item < @items.size
+  claim if @outranks(rival, item) { @describes(result, item) }
 
   theirs = @items[rival]
   ours = @items[item]
