@@ -109,10 +109,15 @@ test "the smallest change is the model's smallest, and applying it works" (world
       outcome: model.adjust(at, wanted, cell),
     })
 
-    listed = ranking.adjustments(item, wanted)
-    expect listed.size == all.size and all.all(each => listed.has(each))
-
     changes = all.filter_map(each => if each.outcome is :change(change) { change } else { none })
+    helpful = changes
+      .sorted_by(change => (change.to - change.from).abs())
+      .map(change => Adjustment { setting: change.setting, outcome: :change(change) })
+    expect ranking.adjustments(item, wanted)
+      == helpful
+        + all.filter(each => each.outcome is :impossible)
+        + all.filter(each => each.outcome is :locked)
+
     if changes.min_by(change => (change.to - change.from).abs()) is some(least) {
       expect ranking.smallest_change(item, wanted) == :change(least)
       expect ranking.with_value(least.setting, least.to).position(item) <= wanted

@@ -1,5 +1,5 @@
-import whyrank { Lead }
-import ./model { World }
+import whyrank { Lead, Points }
+import ./model { Model, World }
 import ./samples { flats, plane }
 
 test "an explanation says where each rival gains its lead" {
@@ -39,6 +39,14 @@ test "only a listed item can be explained" {
   expect flats().leaders_over("Castle") fails :unknown_item("Castle")
 }
 
+fn amounts(points: [Points]) -> List<(Text, Int)> {
+  points.map(each => (each.criterion, each.amount.to_int() else panic("too large")))
+}
+
+fn named(model: Model, amount: fn(Int) -> Int) -> List<(Text, Int)> {
+  List.filled_by(model.criteria.size, column => (model.criteria[column].name, amount(column)))
+}
+
 test "explanations agree with the model" (world: World) {
   model = world.model()
   ranking = model.ranking()
@@ -48,6 +56,7 @@ test "explanations agree with the model" (world: World) {
     score = model.score(at)
     expect explanation.position == model.position(at) and explanation.score.to_int() == score
     expect explanation.points.sum(each => each.amount.to_int() else panic("too large")) == score
+    expect amounts(explanation.points) == named(model, column => model.points(at, column))
 
     tied = all.filter(other => other != at and model.score(other) == score)
     expect explanation.tied_with == tied.map(other => model.items[other].name)
@@ -62,6 +71,8 @@ test "explanations agree with the model" (world: World) {
       margin = model.score(other) - score
       expect rival.name == model.items[other].name and rival.margin.to_int() == margin
       expect rival.gaps.sum(gap => gap.amount.to_int() else panic("too large")) == margin
+      expect amounts(rival.gaps)
+        == named(model, column => model.points(other, column) - model.points(at, column))
       expect rival.lead == match (model.wins(other, at), model.wins(at, other)) {
         (3, 0) => Lead.leads_on_all
         (0, 0) => Lead.level_on_all

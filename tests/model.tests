@@ -50,13 +50,14 @@ fn allowed(limit: Limit, offset: Int) -> Allowed {
 
 pub fn Model.ranking(self) -> Ranking { Ranking.new(@criteria, @items, @ties) }
 
+pub fn Model.points(self, item: Int, column: Int) -> Int {
+  points = @criteria[column].weight * @items[item].attributes[column]
+  if @criteria[column].better is :higher { points } else { -points }
+}
+
 pub fn Model.score(self, item: Int) -> Int {
   var total = 0
-  for at, criterion in @criteria {
-    points = criterion.weight * @items[item].attributes[at]
-    total += if criterion.better is :higher { points } else { -points }
-  }
-
+  for column in 0..@criteria.size { total += @points(item, column) }
   total
 }
 
