@@ -76,7 +76,6 @@ proof fn next_group(meetings: [Meeting], done: Int) {
     meetings[done + groups[0].size..].chunks_by(meeting => meeting.weight),
   )
 
-  unfold meetings[done..].chunks_by(meeting => meeting.weight)
   end = done + groups[0].size
   if end < meetings.size {
     fraction.equals_by_value(meetings[done].weight, meetings[end].weight)
@@ -172,11 +171,6 @@ proof fn sum_by_meetings(amounts: [Int], meetings: [Meeting], item: Int) {
   if meetings.last() is some(last) {
     (earlier, rest) = (meetings[..meetings.size - 1], amounts.with_item_at(last.other(item), 0))
     sum_by_meetings(rest, earlier, item)
-    sum_same(
-      earlier,
-      meeting => rest.get(meeting.other(item)) else 0,
-      meeting => amounts.get(meeting.other(item)) else 0,
-    )
   }
 }
 
@@ -199,12 +193,7 @@ proof fn the_passed_start_ahead(lines: [ScoreLine], meetings: [Meeting], item: I
   amounts = rivals.map(rival => Int(passes(lines, item, rival)))
   rivals_meet_once(lines, meetings, item)
   sum_by_meetings(amounts, meetings, item)
-  prove every meeting in meetings {
-    (amounts.get(meeting.other(item)) else 0) == Int(meeting.rising == item)
-  }
 
-  prove meetings.count(meeting => meeting.rising == item)
-    == meetings.sum(meeting => amounts.get(meeting.other(item)) else 0)
   prove amounts.sum() <= rivals.count(rival => starts_ahead(lines, rival, item, ties))
 }
 
@@ -221,13 +210,8 @@ proof fn a_gap_closes_once(gap: Int, rate: Int, tie: Ratio, weight: Ratio) {
   spec lead = rate * weight.top - gap * weight.bottom
   claim (lead < 0) == weight.is_below(tie) and (lead == 0) == weight.equals(tie)
 
-  beyond = weight.top * tie.bottom - tie.top * weight.bottom
-  prove lead * tie.bottom == beyond * rate by {
-    big.multiply_both_sides(weight.bottom, rate * tie.top, gap * tie.bottom)
-  }
-
-  scaling_keeps_order(lead, 0, tie.bottom)
-  scaling_keeps_order(beyond, 0, rate)
+  // The lead is the rate times the distance from the tie, so it has that distance's sign.
+  prove lead * tie.bottom == (weight.top * tie.bottom - tie.top * weight.bottom) * rate
 }
 
 proof fn shift_is_true(lines: [ScoreLine], meeting: Meeting, item: Int, ties: Ties, weight: Ratio) {
@@ -238,14 +222,6 @@ proof fn shift_is_true(lines: [ScoreLine], meeting: Meeting, item: Int, ties: Ti
   (rising, falling) = (lines[meeting.rising], lines[meeting.falling])
   gap = falling.intercept.value() - rising.intercept.value()
   a_gap_closes_once(gap, rising.slope - falling.slope, meeting.weight.value(), weight)
-}
-
-proof fn no_meeting_no_shift(lines: [ScoreLine], rival: Int, item: Int, ties: Ties, weight: Ratio) {
-  require 0 <= rival < lines.size, 0 <= item < lines.size, weight.top >= 0
-  claim do_meet(lines, item, rival) or true_shift(lines, rival, item, ties, weight) == 0
-
-  scaling_keeps_order(lines[rival].intercept.value(), lines[item].intercept.value(), weight.bottom)
-  scaling_keeps_order(lines[rival].slope, lines[item].slope, weight.top)
 }
 
 proof fn meetings_give_position(
@@ -266,9 +242,7 @@ proof fn meetings_give_position(
 
   if weight.top >= 0 {
     amounts = range_list(0, lines.size).map(rival => true_shift(lines, rival, item, ties, weight))
-    prove every rival, amount in amounts { amount == 0 or do_meet(lines, item, rival) } by {
-      no_meeting_no_shift(lines, rival, item, ties, weight)
-    }
+    prove every rival, amount in amounts { amount == 0 or do_meet(lines, item, rival) }
 
     rivals_meet_once(lines, meetings, item)
     sum_by_meetings(amounts, meetings, item)

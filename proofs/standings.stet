@@ -25,7 +25,6 @@ proof fn next_tie(ranking: Ranking, order: [Int], done: Int) {
   claim ranking.is_tie_at(order, done, end) and groups[0] == order[done..end]
   claim identical(groups[1..], order[end..].chunks_by(at => ranking.scores.get(at)))
 
-  unfold order[done..].chunks_by(at => ranking.scores.get(at))
   if end < order.size {
     ranking.scores[order[done]].equals_by_value(ranking.scores[order[end]])
   }
@@ -41,24 +40,13 @@ proof fn position_in_a_tie(ranking: Ranking, order: [Int], start: Int, end: Int,
   }
 
   item = order[place]
-  permutation_distinct(order, range_list(0, ranking.items.size), each => each)
   cut = match ranking.ties {
     :listed_first => place
     :share_better => start
     :share_worse => end
   }
 
-  prove every at, rival in order {
-    ranking.outranks(rival, item) == (at < cut and at != place)
-  } by {
-    prove if at < start {
-      ranking.score_of(rival) >= ranking.score_of(order[start - 1]) > ranking.score_of(item)
-    }
-
-    prove if at >= end {
-      ranking.score_of(rival) <= ranking.score_of(order[end]) < ranking.score_of(item)
-    }
-  }
+  prove every at, rival in order { ranking.outranks(rival, item) == (at < cut and at != place) }
 
   prove every size in 0..=order.size {
     order[..size].count(rival => ranking.outranks(rival, item))

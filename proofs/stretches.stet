@@ -33,9 +33,6 @@ spec fn is_extended(before: [Stretch], after: [Stretch], from: Bound, position: 
 
 proof fn earlier_has_begun(earlier: Bound, later: Bound, weight: Ratio) {
   claim if earlier.starts_before(later) and later.has_begun(weight) { earlier.has_begun(weight) }
-
-  fraction.order_is_linear(earlier.weight.value(), later.weight.value(), weight)
-  fraction.order_is_linear(weight, earlier.weight.value(), later.weight.value())
 }
 
 proof fn last_adds_its_position(map: [Stretch], weight: Ratio) {

@@ -108,10 +108,6 @@ proof fn score_is_bounded(criteria: [Criterion], attributes: [Int]) {
   if criteria.size > 0 {
     last = criteria.size - 1
     score_is_bounded(criteria[..last], attributes[..last])
-    prove -(1 << 126) <= exact_points(criteria[last], attributes[last]) <= 1 << 126
-    prove exact_score(criteria, attributes)
-      == exact_score(criteria[..last], attributes[..last])
-        + exact_points(criteria[last], attributes[last])
   }
 }
 
@@ -122,7 +118,5 @@ proof fn fits_in_three_limbs(number: big.Nat) {
   if number.limbs.size > 3 {
     top = number.limbs.size - 1
     big.value_split_at_limb(number.limbs, top)
-    big.place_value_of_sum(6, 2 * top - 6)
-    prove big.place_value(6) == 1 << 192 by { unfold big.place_value(6) 7 }
   }
 }

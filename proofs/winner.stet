@@ -7,9 +7,7 @@ proof fn only_the_best_can_win(ranking: Ranking, best: Int) {
   claim every item in 0..ranking.items.size {
     if ranking.exact_position(item) == 1 { ranking.exact_position(best) == 1 and best <= item }
   } by {
-    prove not ranking.outranks(best, item)
     prove every rival in 0..ranking.items.size { not ranking.outranks(rival, item) }
-    prove every rival in 0..ranking.items.size { not ranking.outranks(rival, best) }
   }
 }
 
@@ -36,7 +34,6 @@ proof fn the_winner_has_a_stretch(ranking: Ranking, map: [Stretch], item: Int, c
 
   current = Ratio { top: ranking.criteria[column].weight, bottom: 1 }
   prove ranking.position_at(item, column, current) == ranking.exact_position(item)
-  a_stretch_has_the_position(ranking, map, item, column, current)
 }
 
 // Returns a weight that's between two others, or equal to them if they're equal.
@@ -56,7 +53,6 @@ proof fn a_lead_lasts(ranking: Ranking, a: Int, b: Int, column: Int, low: Ratio,
   if rate >= 0 {
     scaling_keeps_order(low.top * high.bottom, high.top * low.bottom, rate)
     prove late * low.bottom >= early * high.bottom
-    scaling_keeps_order(early, 0, high.bottom)
     scaling_keeps_order(late, 0, low.bottom)
   }
 }
@@ -87,10 +83,7 @@ proof fn earlier_stretches_have_begun(map: [Stretch], at: Int, weight: Ratio) {
   require is_tidy(map), 0 <= at < map.size, map[at].weights.from.has_begun(weight)
   claim every earlier in 0..=at { map[earlier].weights.from.has_begun(weight) }
 
-  if at > 0 {
-    earlier_has_begun(map[at - 1].weights.from, map[at].weights.from, weight)
-    earlier_stretches_have_begun(map, at - 1, weight)
-  }
+  if at > 0 { earlier_stretches_have_begun(map, at - 1, weight) }
 }
 
 // A weight that's in the stretch, if that has an end.
@@ -103,8 +96,6 @@ proof fn the_sample_comes_first(stretch: Stretch, next: Stretch, later: Ratio) {
   claim stretch.weights.covers(stretch.sample()) and not later.is_below(stretch.sample())
 
   prove stretch.weights.covers(stretch.sample())
-
-  fraction.order_is_linear(later, stretch.sample(), next.weights.from.weight.value())
 }
 
 // If the item won again in a later stretch, it would also win in the one just after `held`, but
@@ -128,11 +119,13 @@ proof fn first_place_is_not_regained(
       and at > held
       and map[at].position == 1 {
     prove map[held].leads_to(map[held + 1])
-    prove map[held + 1].leads_to(map[held + 2])
     (low, middle) = (map[held].sample(), map[held + 1].sample())
     earlier_stretches_have_begun(map, at, weight)
+
+    // These put `low`, `middle` and `weight` in order.
     the_sample_comes_first(map[held + 1], map[held + 2], weight)
     the_sample_comes_first(map[held], map[held + 1], middle)
+
     a_stretch_has_the_position(ranking, map, item, column, low)
     a_stretch_has_the_position(ranking, map, item, column, middle)
     wins_in_between(ranking, item, column, low, middle, weight)

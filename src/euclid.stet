@@ -29,7 +29,6 @@ fn word_gcd(first: u64, second: u64) -> u64 {
 
   var a = first, b = second
   while b != 0 {
-    invariant exact_gcd(Int(a), Int(b)) == exact_gcd(Int(first), Int(second))
     decreases b
 
     (a, b) = (b, a % b)
@@ -43,13 +42,7 @@ pub proof fn divides_both(a: Int, b: Int) {
   decreases b
   claim exact_gcd(a, b) > 0 and a % exact_gcd(a, b) == 0 and b % exact_gcd(a, b) == 0
 
-  if b > 0 {
-    divides_both(b, a % b)
-    common = exact_gcd(a, b)
-    times = (a / b) * (b / common) + (a % b) / common
-    prove a == times * common
-    big.division_is_unique(a, common, times, 0)
-  }
+  if b > 0 { divides_both(b, a % b) }
 }
 
 pub proof fn scales(a: Int, b: Int, factor: Int) {
@@ -57,8 +50,5 @@ pub proof fn scales(a: Int, b: Int, factor: Int) {
   decreases b
   claim exact_gcd(a * factor, b * factor) == exact_gcd(a, b) * factor
 
-  if b > 0 {
-    big.division_is_unique(a * factor, b * factor, a / b, (a % b) * factor)
-    scales(b, a % b, factor)
-  }
+  if b > 0 { scales(b, a % b, factor) }
 }

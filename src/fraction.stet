@@ -102,11 +102,9 @@ pub proof fn equals_by_value(a: Fraction, b: Fraction) {
 
   if a.value().equals(b.value()) {
     (a_size, b_size) = (a.numerator.magnitude.value(), b.numerator.magnitude.value())
-    prove a_size * b.value().bottom == b_size * a.value().bottom
     euclid.scales(a_size, a.value().bottom, b.value().bottom)
     euclid.scales(b_size, b.value().bottom, a.value().bottom)
     prove a.value().bottom == b.value().bottom
-    prove a.value().top == b.value().top
     a.numerator.equals_by_value(b.numerator)
     a.denominator.equals_by_value(b.denominator)
   }
@@ -115,8 +113,4 @@ pub proof fn equals_by_value(a: Fraction, b: Fraction) {
 // Rationals are in a line: any other is above the lower of two, or below the higher.
 pub proof fn order_is_linear(low: Ratio, high: Ratio, other: Ratio) {
   claim if low.is_below(high) { low.is_below(other) or other.is_below(high) }
-
-  scaling_keeps_order(low.top * high.bottom, high.top * low.bottom, other.bottom)
-  scaling_keeps_order(low.top * other.bottom, other.top * low.bottom, high.bottom)
-  scaling_keeps_order(other.top * high.bottom, high.top * other.bottom, low.bottom)
 }

@@ -70,7 +70,6 @@ pub fn Span.has(self, weight: Fraction) -> Bool {
   proof fraction.equals_by_value(weight, @from.weight)
   has_begun = weight.compare(@from.weight) > 0 or (@from.is_included and weight == @from.weight)
   to = @to else return has_begun
-  proof fraction.equals_by_value(weight, to.weight)
   has_begun and (weight.compare(to.weight) < 0 or (to.is_included and weight == to.weight))
 }
 
@@ -184,11 +183,7 @@ fn stretches(meetings: [Meeting], item: Size, ties: Ties, start: Int) -> List<St
     }
 
     proof next_group(meetings, done)
-    prove is_group(meetings, done, together)
-    prove together.count(meeting => meeting.rising == item) < position by {
-      position_stays_positive(meetings, done, together, item, start)
-    }
-
+    proof position_stays_positive(meetings, done, together, item, start)
     position = cross(edit map, together, item, ties, position)
     prove every weight: Ratio {
       has_swept(map, meetings[..done + together.size], item, ties, start, weight)
@@ -197,21 +192,6 @@ fn stretches(meetings: [Meeting], item: Size, ties: Ties, start: Int) -> List<St
     }
 
     spec done += together.size
-    prove if done < meetings.size {
-      every stretch in map {
-        stretch.weights.from.weight.value().is_below(meetings[done].weight.value())
-      }
-    } by {
-      prove every stretch in map {
-        stretch.weights.from.weight.value().is_below(meetings[done].weight.value())
-      } by {
-        fraction.order_is_linear(
-          together[0].weight.value(),
-          meetings[done].weight.value(),
-          stretch.weights.from.weight.value(),
-        )
-      }
-    }
   }
 
   map
@@ -268,9 +248,6 @@ fn position_just_below_zero(lines: [ScoreLine], item: Size, ties: Ties) -> Int {
   ours = lines[item]
   var position = 1
   for rival, theirs in lines {
-    invariant position
-      == 1 + range_list(0, rival).count(other => starts_ahead(lines, other, item, ties))
-
     proof theirs.intercept.equals_by_value(ours.intercept)
     is_ahead = if theirs.intercept != ours.intercept {
       theirs.intercept.compare(ours.intercept) > 0
@@ -309,7 +286,6 @@ fn continue_map(edit map: List<Stretch>, from: Bound, position: Int) {
   }
 
   map.push(Stretch { position, weights: Span { from, to: none } })
-  prove is_extended(before, map, from, position)
   proof extending_stays_tidy(before, map, from, position)
   prove every weight: Ratio {
     positions_at(map, weight)

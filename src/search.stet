@@ -139,12 +139,10 @@ fn Lead.positive_within(self, limits: Interval) -> Interval? {
     (true, true) => limits
     (true, false) => {
       high = @last_positive()
-      prove @slope < 0 and @is_positive_at(limits.low)
       Interval { low: limits.low, high }
     }
     (false, true) => {
       low = @last_positive()
-      prove @slope > 0 and @is_positive_at(limits.high)
       Interval { low, high: limits.high }
     }
   }
@@ -168,7 +166,6 @@ fn Lead.last_positive(self) -> Int {
   rate = Integer.from_i128(@slope).abs()
   division = @intercept.sub_int(1).div_rem_floor(rate) else panic("a lead that changes has a slope")
   last = if @slope < 0 { division.quotient } else { division.quotient.neg() }
-  prove rate.value() == max(@slope, -@slope)
   prove every value: Int {
     @is_positive_at(value) == if @slope < 0 { value <= last.value() } else { value >= last.value() }
   }

@@ -147,14 +147,6 @@ fn all_meetings(lines: [ScoreLine]) -> List<Meeting> {
 
   var meetings = List<Meeting>()
   for first in 0..lines.size {
-    invariant are_meetings(meetings, lines)
-    invariant every meeting in meetings { min(meeting.rising, meeting.falling) < first }
-    invariant every a in 0..lines.size {
-      every b in 0..lines.size {
-        if passes(lines, a, b) and min(a, b) < first { has_meeting(meetings, a, b) }
-      }
-    }
-
     for second in first + 1..lines.size {
       invariant are_meetings(meetings, lines)
       invariant every meeting in meetings {
@@ -203,19 +195,8 @@ fn meetings_with(lines: [ScoreLine], item: Size) -> List<Meeting> {
 fn sort_by_weight(edit meetings: List<Meeting>) {
   claim is_permutation(meetings, old meetings) and are_in_order(meetings)
 
-  prove every a in meetings {
-    every b in meetings {
-      every c in meetings {
-        if a.is_before(c) { a.is_before(b) or b.is_before(c) }
-      }
-    }
-  } by {
-    fraction.order_is_linear(a.weight.value(), c.weight.value(), b.weight.value())
-  }
-
   prove is_strict_weak_order(meetings, is_earlier)
   meetings.sort_with(is_earlier)
-  prove meetings.sorted(is_earlier)
 }
 
 fn is_earlier(a: Meeting, b: Meeting) -> Bool {
