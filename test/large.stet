@@ -42,6 +42,34 @@ fn check_change(ranking: Ranking, item: Str, wanted: Int, change: whyrank.Change
   ensure(ranking.with_value(change.setting, one_less).position(item) > wanted, "less than {change}")
 }
 
+// Returns the whole weights on each side of a bound, if an Int can hold them.
+fn weights_around(bound: whyrank.Bound) -> List<Int> {
+  division =
+    bound.weight.numerator.div_rem_floor(bound.weight.denominator) else panic("no denominator")
+  [0, 1].filter_map(step => division.quotient.add_int(step).to_int())
+}
+
+fn position_with(ranking: Ranking, item: Str, weight: Int) -> Int {
+  ranking.with_value(:weight("c0"), weight).position(item)
+}
+
+fn check_map(ranking: Ranking, item: Str, map: [whyrank.Stretch]) {
+  edges = [1, 2, 3].flat_map(quarter => weights_around(map[map.size * quarter / 4].weights.from))
+  for weight in edges + [0, Int.max_value()] {
+    found = map.filter(each => each.weights.has(Fraction(weight))).map(each => each.position)
+    ensure(found == [position_with(ranking, item, weight)], "the map at {weight}")
+  }
+}
+
+fn check_range(ranking: Ranking, range: whyrank.WinnerRange) {
+  var edges = weights_around(range.weights.from)
+  if range.weights.to is some(to) { edges.append(weights_around(to)) }
+  for weight in edges + [0, Int.max_value()] {
+    does_win = position_with(ranking, range.winner, weight) == 1
+    ensure(range.weights.has(Fraction(weight)) == does_win, "the winner's range at {weight}")
+  }
+}
+
 fn main() {
   item_count =
     Size.of((Env.args().first()?.to_int()) else 50_000) else panic("a count can't be negative")
@@ -63,6 +91,8 @@ fn main() {
   ensure(map.first_where(each => each.weights.has(weight))?.position == middle.position, "the map")
   range = timed("winner_range", () => ranking.winner_range("c0")) else panic("there's no winner")
   ensure(range.winner == standings[0].item and range.weights.has(weight), "the winner's range")
+  check_map(ranking, item, map)
+  check_range(ranking, range)
 
   wanted = item_count / 3
   adjustments = timed("adjustments", () => ranking.adjustments(item, wanted))
