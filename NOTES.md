@@ -23,17 +23,21 @@
 6. Crossings, the winner's range and the rank map are right at every weight, including the exact
    fractions at which items tie.
 7. A rival is said to lead on every criterion exactly when it does.
+8. A valid ranking is accepted, and every valid question about it gets an answer.
 
 ## Other rules that a user would notice
 - Crossings, rank maps and the winner's range cover every weight from 0 upward, whatever that
   weight's limits or lock. A tie at weight 0 counts as a crossing.
 - Changing one weight leaves the others as they are. They aren't rescaled to keep a total.
 - Limits apply only to changes, so a current value may be outside them. A suggestion is then inside.
+- Even a `:free` setting can only be given an Int, so a change that needs more is `:impossible`. A
+  crossing or a stretch may lie beyond the Ints.
 - A suggestion may set the last nonzero weight to 0, which makes every item tie. To rule that out,
   allow `:at_least(1)`.
 - Of two equally small changes to one setting, the lower value is suggested. Between settings,
   weights come before attributes, each in the criteria's order.
-- `smallest_change` is `:locked` only if every weight and each of the item's attributes is.
+- Unless the item is already there, `smallest_change` is `:locked` exactly when every weight and
+  each of the item's attributes is.
 - A wanted position below 1 is refused. One beyond the last is `:already_there`.
 - If several items share position 1, the winner is the first that was listed. Under `:share_worse`,
   a tie at the top has no winner.

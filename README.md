@@ -80,22 +80,56 @@ With a million items and ten criteria, `adjustments` took about 5 seconds, and `
 `rank_map` about 1. `crossings` took 0.3 seconds for a thousand items.
 
 ## What's proved
+**Positions**
 - `position` is 1 plus the number of rivals that are ahead, by exact scores and the rule for ties.
+  `standings` lists each item once, best first, with that position and its exact score.
+- `leaders_over` returns exactly the rivals that are better on every criterion.
+- `explain` gives the true position. Each rival that it says is ahead really is, and is said to lead
+  on every criterion exactly when it does.
+
+**Suggestions**
 - `with_value` accepts a change from `adjust` or `smallest_change`, and the item then has the
   position that the change named, which is the wanted one or better.
 - No smaller change to that setting works. For `smallest_change`, nor does a smaller one to any
   weight or to any of the item's own attributes.
-- `adjust` says `:impossible` only when no allowed whole number works, `:locked` only of a locked
-  setting, and `:already_there` exactly when the item is. `adjustments` gives such an answer for
-  every weight and each of the item's attributes.
+- `adjust` says `:impossible` only when no allowed Int works, `:locked` only of a locked setting,
+  and `:already_there` exactly when the item is. `adjustments` gives such an answer for every weight
+  and each of the item's attributes.
+- For an item that isn't already there, `smallest_change` says `:locked` exactly when all of those
+  settings are, and `:impossible` exactly when some aren't and none of them can do it.
 - `with_value` changes only the number that you name, and never one that's locked, or to a value
   outside its limits.
-- `leaders_over` returns exactly the rivals that are better on every criterion.
-- Nothing in the package overflows or indexes out of range.
 
-The proofs rely on Stet's own libraries, and are about calls that return. A few `panic` lines mark
-cases that only a bug here could reach, and are checked at run time.
+**As one weight varies,** over every fraction from 0 upward, including those at which items tie
+- `crossings` has each pair that trades places once, and no other, in order of weight. The two tie
+  at that weight, `falling` scores more below it, and `rising` above it. `crossings_of` has exactly
+  those that the item takes part in.
+- Each weight is in exactly one stretch of a `rank_map`, which has the item's true position there.
+  The stretches are in order, none is empty, and neighbors have different positions. If you set the
+  weight by `with_value`, the item has the position that the map showed.
+- `winner_range` names the first listed item that has position 1, and exactly the weights at which
+  it has it. It's none only when no item has position 1.
+- A `Fraction` has the value that it was made from, in lowest terms. `compare`, `==` and `Span.has`
+  are exact.
 
-**Only tested,** against a slow model and on extreme numbers: `standings`, `explain`, crossings,
-rank maps, the winner's range, fractions, the order of `adjustments`, the wording of answers, and
-which input `Ranking.new` refuses.
+**Valid calls get an answer**
+- `Ranking.new` refuses exactly the input that NOTES.md lists. The calls in the table fail only for
+  an unknown name, a wanted position below 1, or a change that isn't allowed.
+- All of those calls end. None overflows, indexes out of range or reaches a `panic` line.
+
+### Where the proofs stop
+- They rely on the claims of Stet's own libraries, some of which are assumed and not proved.
+- They don't cover running out of memory, or out of stack in `big`, whose multiplication and
+  division are recursive. They say nothing about how long a call takes.
+- Making a `Fraction` of your own with a denominator of 0 panics. That's checked at run time.
+
+### Only tested
+- **Against a slow model,** with three criteria and small numbers: the rest of `explain` (its
+  amounts, its ties, the other kinds of lead, and that it lists every rival ahead, in order), the
+  order of `adjustments` after the first, and which of two equally small changes is suggested.
+- **By examples:** the wording of each kind of answer and `Problem`, and which `Problem` a refused
+  call gives.
+- **Against float division,** and on a few huge numbers: `Fraction.to_float`.
+
+The claims on crossings, rank maps and the winner's range are also backed by two models that share
+none of their terms. One uses small numbers, and the other numbers that span the Ints.
