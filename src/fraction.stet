@@ -82,6 +82,8 @@ fn lowest_terms(top: Nat, bottom: Nat) -> (Nat, Nat) {
   claim result.0.value() <= top.value() and result.1.value() <= bottom.value()
 
   common = euclid.gcd(top, bottom)
+  if common.to_u64() == 1 { return (top, bottom) }
+
   proof euclid.divides_both(top.value(), bottom.value())
   reduced = (quotient(top, common), quotient(bottom, common))
   proof euclid.scales(reduced.0.value(), reduced.1.value(), common.value())
