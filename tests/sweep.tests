@@ -1,4 +1,4 @@
-import whyrank { Crossing }
+import whyrank { Crossing, Ties }
 import ./model { World, last_crossing, parts }
 import ./samples { flats, plane }
 
@@ -18,6 +18,19 @@ test "crossings are exact fractions, in order" {
 test "parallel lines never cross, and a tie at weight 0 is a crossing" {
   expect texts(plane((1, 1), [(1, 2), (1, 2), (1, 9), (3, 9)]).crossings("x"))
     == ["d passes c at 0"]
+}
+
+test "an item that's ahead at every weight passes nobody" {
+  // At 0 their scores are equal, and a wins the tie.
+  ranking = plane((1, 1), [(3, 9), (1, 9)])
+  expect ranking.rank_map("a", "x").map(stretch => stretch.position) == [1]
+  expect texts(ranking.crossings("x")) == []
+  expect texts(ranking.crossings_of(each("a", "b"), "x")) == []
+}
+
+test "items that share a position at weight 0 cross there" {
+  ties: Ties = each(:share_better, :share_worse)
+  expect texts(plane((1, 1), [(3, 9), (1, 9)], ties).crossings("x")) == ["a passes b at 0"]
 }
 
 test "a crossing may be far beyond the largest Int" {
