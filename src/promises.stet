@@ -129,6 +129,27 @@ pub proof fn items_trade_places(ranking: Ranking, criterion: Str, at: Size, weig
   }
 }
 
+// No item is said to pass one that it's above from the start. Any item that comes to be above
+// another, as the weight goes from `low` to `high`, is said to pass it.
+pub proof fn crossings_are_changes_of_order(
+  ranking: Ranking,
+  criterion: Str,
+  item: Size,
+  rival: Size,
+  low: Ratio,
+  high: Ratio,
+) {
+  require item < ranking.items.size, rival < ranking.items.size, low.top >= 0, low.is_below(high)
+  claim if ranking.crossings(criterion) returns crossings {
+    column = ranking.criterion_index(criterion)
+    if ranking.has_pair(crossings, item, rival) {
+      not ranking.is_above_at(item, rival, column, Ratio { top: 0, bottom: 1 })
+    } else if ranking.is_above_at(item, rival, column, high) {
+      ranking.is_above_at(item, rival, column, low)
+    }
+  }
+}
+
 // The claims on suggestions and those on rank maps each have their own term for a position.
 proof fn whole_weights_agree(ranking: Ranking, item: Size, column: Size, weight: Int) {
   require item < ranking.items.size, column < ranking.criteria.size

@@ -78,9 +78,13 @@ spec fn Ranking.exact_merit(self, item: Int, column: Int) -> Int {
 
 // Whether one item starts level with another or behind it, and gains on it as the weight rises.
 spec fn Ranking.does_pass(self, rising: Int, falling: Int, column: Int) -> Bool {
-  zero = Ratio { top: 0, bottom: 1 }
-  @score_at(rising, column, zero) <= @score_at(falling, column, zero)
+  not @is_above_at(rising, falling, column, Ratio { top: 0, bottom: 1 })
     and @exact_merit(rising, column) > @exact_merit(falling, column)
+}
+
+// Whether an item is ahead of another at this weight, and doesn't share its position.
+spec fn Ranking.is_above_at(self, item: Int, other: Int, column: Int, weight: Ratio) -> Bool {
+  @outranks_at(item, other, column, weight) and not @outranks_at(other, item, column, weight)
 }
 
 spec fn Ranking.has_pair(self, crossings: [Crossing], rising: Int, falling: Int) -> Bool {

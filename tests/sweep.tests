@@ -59,7 +59,7 @@ test "there's one crossing for each pair that trades places, where they tie" (wo
       for b, falling in model.items {
         found =
           crossings.filter(each => each.rising == rising.name and each.falling == falling.name)
-        does_pass = start.score(a) <= start.score(b) and end.score(a) > end.score(b)
+        does_pass = start.position(a) >= start.position(b) and end.position(a) < end.position(b)
         expect found.size == Int(does_pass)
         for crossing in found {
           (top, bottom) = parts(crossing.weight)

@@ -48,8 +48,16 @@ fn scores_at(model: Model, column: Int, weight: Ratio) -> List<Integer> {
 }
 
 fn position_at(model: Model, column: Int, weight: Ratio, item: Int) -> Int {
+  position_among(scores_at(model, column, weight), model.ties, item)
+}
+
+fn positions_at(model: Model, column: Int, weight: Ratio) -> List<Int> {
   scores = scores_at(model, column, weight)
-  1 + scores.count(score => score.compare(scores[item]) > 0) + match model.ties {
+  List.filled_by(scores.size, item => position_among(scores, model.ties, item))
+}
+
+fn position_among(scores: [Integer], ties: Ties, item: Int) -> Int {
+  1 + scores.count(score => score.compare(scores[item]) > 0) + match ties {
     :listed_first => scores[..item].count(score => score == scores[item])
     :share_better => 0
     :share_worse => scores.count(score => score == scores[item]) - 1
@@ -111,8 +119,7 @@ fn check_rank_map(model: Model, column: Int, item: Int) {
 
 fn check_winner_range(model: Model, column: Int) {
   criterion = model.criteria[column]
-  positions =
-    List.filled_by(model.items.size, at => position_at(model, column, whole(criterion.weight), at))
+  positions = positions_at(model, column, whole(criterion.weight))
   answer = model.ranking().winner_range(criterion.name)
   expect answer?.winner == positions.find(1).map(at => model.items[at].name)
 
@@ -130,14 +137,14 @@ fn check_crossings(model: Model, column: Int) {
     expect ratio_of(crossings[at - 1].weight).compare(ratio_of(crossings[at].weight)) <= 0
   }
 
-  start = scores_at(model, column, whole(0))
-  end = scores_at(model, column, beyond_every_crossing())
+  start = positions_at(model, column, whole(0))
+  end = positions_at(model, column, beyond_every_crossing())
   for a, rising in model.items {
     own = crossings.filter(each => each.rising == rising.name or each.falling == rising.name)
     expect ranking.crossings_of(rising.name, criterion) == own
     for b, falling in model.items {
       found = own.filter(each => each.rising == rising.name and each.falling == falling.name)
-      expect found.size == Int(start[a].compare(start[b]) <= 0 and end[a].compare(end[b]) > 0)
+      expect found.size == Int(start[a] >= start[b] and end[a] < end[b])
       for crossing in found {
         pair = Model { criteria: model.criteria, items: [rising, falling], ties: model.ties }
         scores = scores_at(pair, column, ratio_of(crossing.weight))
