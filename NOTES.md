@@ -27,7 +27,8 @@
 
 ## Other rules that a user would notice
 - Crossings, rank maps and the winner's range cover every weight from 0 upward, whatever that
-  weight's limits or lock. A tie at weight 0 counts as a crossing.
+  weight's limits or lock. A tie at weight 0 counts as a crossing, unless the item that pulls away
+  already wins that tie by being listed first.
 - Changing one weight leaves the others as they are. They aren't rescaled to keep a total.
 - Limits apply only to changes, so a current value may be outside them. A suggestion is then inside.
 - Even a `:free` setting can only be given an Int, so a change that needs more is `:impossible`. A

@@ -101,9 +101,10 @@ With a million items and ten criteria, `adjustments` took about 5 seconds, and `
   outside its limits.
 
 **As one weight varies,** over every fraction from 0 upward, including those at which items tie
-- `crossings` has each pair that trades places once, and no other, in order of weight. The two tie
-  at that weight, `falling` scores more below it, and `rising` above it. `crossings_of` has exactly
-  those that the item takes part in.
+- `crossings` has each pair whose order changes once, and no other, in order of weight. That
+  includes two that share a position at 0 and then part. The two tie at the crossing, `falling`
+  scores more below it, and `rising` above it. `crossings_of` has exactly those that the item takes
+  part in.
 - Each weight is in exactly one stretch of a `rank_map`, which has the item's true position there.
   The stretches are in order, none is empty, and neighbors have different positions. If you set the
   weight by `with_value`, the item has the position that the map showed.

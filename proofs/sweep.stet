@@ -88,7 +88,8 @@ proof fn names_keep_crossings(
   claim every a in 0..lines.size {
     every b in 0..lines.size {
       ranking.has_pair(crossings, a, b) == has_meeting(meetings, a, b)
-        and ranking.does_pass(a, b, column) == passes(lines, a, b)
+        and ranking.does_pass(a, b, column)
+          == (passes(lines, a, b) and not wins_tie_at_zero(lines, a, b, ranking.ties))
     }
   }
 

@@ -148,6 +148,11 @@ pub proof fn crossings_are_changes_of_order(
       ranking.is_above_at(item, rival, column, low)
     }
   }
+
+  if ranking.criterion_index(criterion) returns column {
+    a_lead_lasts(ranking, item, rival, column, Ratio { top: 0, bottom: 1 }, low)
+    a_lead_lasts(ranking, rival, item, column, low, high)
+  }
 }
 
 // The claims on suggestions and those on rank maps each have their own term for a position.

@@ -2,11 +2,11 @@
 // then a straight line, and two items trade places where their lines cross.
 part of whyrank
 
-// Two items have equal scores at this weight. Above it `rising` scores more, and below it `falling`
-// does.
+// Two items have equal scores at this weight, and their order changes. Above it `rising` scores
+// more, and below it `falling` does.
 pub data Crossing { weight: Fraction, rising: Text, falling: Text }
 
-// The same, with the items' indexes.
+// Where two items' lines meet, by their indexes. At 0, that may leave their order as it was.
 type Meeting { weight: Fraction, rising: Size, falling: Size }
   // A sort is only proved to work if its comparison is sure to return, which takes a limit on size.
   claim @weight.numerator.magnitude.limbs.size <= 3
@@ -30,7 +30,7 @@ pub fn Ranking.crossings(self, criterion: Str) -> List<Crossing> fails Problem {
 
   column = @criterion_index(criterion)
   lines = @weight_lines(column)
-  meetings = all_meetings(lines)
+  meetings = changes_of_order(all_meetings(lines), lines, @ties)
   crossings = @named(meetings)
   proof names_keep_crossings(self, column, lines, meetings, crossings)
   crossings
@@ -55,7 +55,7 @@ pub fn Ranking.crossings_of(self, item: Str, criterion: Str) -> List<Crossing> f
   at = @item_index(item)
   column = @criterion_index(criterion)
   lines = @weight_lines(column)
-  meetings = meetings_with(lines, at)
+  meetings = changes_of_order(meetings_with(lines, at), lines, @ties)
   crossings = @named(meetings)
   proof names_keep_crossings(self, column, lines, meetings, crossings)
   crossings
@@ -207,6 +207,29 @@ fn is_earlier(a: Meeting, b: Meeting) -> Bool {
   claim result == a.is_before(b)
 
   a.weight.compare(b.weight) < 0
+}
+
+fn changes_of_order(take meetings: List<Meeting>, lines: [ScoreLine], ties: Ties) -> List<Meeting> {
+  proved require are_meetings(meetings, lines) and are_in_order(meetings)
+  claim are_meetings(result, lines) and are_in_order(result)
+  claim every a in 0..lines.size {
+    every b in 0..lines.size {
+      has_meeting(result, a, b)
+        == (has_meeting(old meetings, a, b) and not wins_tie_at_zero(lines, a, b, ties))
+    }
+  }
+
+  meetings.retain(meeting => not wins_tie_at_zero(lines, meeting.rising, meeting.falling, ties))
+  meetings
+}
+
+// Such an item is above its rival from the start, so it doesn't pass it by pulling away.
+fn wins_tie_at_zero(lines: [ScoreLine], item: Size, rival: Size, ties: Ties) -> Bool {
+  require item < lines.size, rival < lines.size
+
+  ties is :listed_first
+    and item < rival
+    and lines[item].intercept.compare(lines[rival].intercept) == 0
 }
 
 fn Ranking.named(self, meetings: [Meeting]) -> List<Crossing> {
