@@ -12,15 +12,33 @@ const allowed_slowdown = 8
 const allowed_delay = 200ms
 const tries = 3
 
-type Call = new | smallest_change
+type Shape = many_items | many_criteria
 
-fn random_ranking(size: Size) -> Ranking {
+type Call =
+  | new
+  | position
+  | standings
+  | explain
+  | leaders_over
+  | crossings
+  | crossings_of
+  | rank_map
+  | winner_range
+  | adjust
+  | adjustments
+  | smallest_change
+  | with_value
+
+// Each item locks every other attribute.
+fn Shape.ranking(self, size: Size) -> Ranking {
+  (item_count, criterion_count) = if self is :many_items { (size, 3) } else { (3, size) }
   var rng = random.new(7)
-  criteria = List.filled_by(size, at => Criterion { name: "c{at}", weight: 1 + rng.below(100) })
-  items = List.filled_by(3, at => Item {
+  criteria =
+    List.filled_by(criterion_count, at => Criterion { name: "c{at}", weight: 1 + rng.below(100) })
+  items = List.filled_by(item_count, at => Item {
     name: "i{at}",
     attributes: criteria.map(_ => rng.below(100)),
-    locked: criteria.map(criterion => criterion.name),
+    locked: List.filled_by(criterion_count / 2, half => criteria[2 * half].name),
   })
 
   Ranking.new(criteria, items)
@@ -29,7 +47,18 @@ fn random_ranking(size: Size) -> Ranking {
 fn Call.make(self, ranking: Ranking, item: Str) {
   match self {
     :new => _ = Ranking.new(ranking.criteria, ranking.items)
+    :position => _ = ranking.position(item)
+    :standings => _ = ranking.standings()
+    :explain => _ = "{ranking.explain(item)}"
+    :leaders_over => _ = ranking.leaders_over(item)
+    :crossings => _ = ranking.crossings("c0")
+    :crossings_of => _ = ranking.crossings_of(item, "c0")
+    :rank_map => _ = ranking.rank_map(item, "c0")
+    :winner_range => _ = ranking.winner_range("c0")
+    :adjust => _ = ranking.adjust(item, 1, :weight("c0"))
+    :adjustments => _ = ranking.adjustments(item, 1)
     :smallest_change => _ = ranking.smallest_change(item, 1)
+    :with_value => _ = ranking.with_value(:weight("c0"), 1)
   }
 }
 
@@ -50,12 +79,19 @@ fn Call.keeps_pace(self, small: Ranking, large: Ranking) -> Bool {
   false
 }
 
-fn main() {
-  (small, large) = (random_ranking(small_size), random_ranking(small_size * scale))
+fn main() -> u8 {
   var too_slow = List<Text>()
-  for call in Call.all {
-    if not call.keeps_pace(small, large) { too_slow.push(call.name) }
+  for shape in Shape.all {
+    Console.print(shape.name)
+    (small, large) = (shape.ranking(small_size), shape.ranking(small_size * scale))
+    for call in Call.all {
+      // There may be a crossing for each pair of items.
+      if call is :crossings and shape is :many_items { continue }
+      if not call.keeps_pace(small, large) { too_slow.push("{call.name} with {shape.name}") }
+    }
   }
 
-  if not too_slow.is_empty() { panic("too slow: {too_slow.join(", ")}") }
+  if too_slow.is_empty() { return 0 }
+  Console.print("too slow: {too_slow.join(", ")}")
+  1
 }
