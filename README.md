@@ -75,9 +75,10 @@ Items and criteria are given by name. A *setting* is `:weight(criterion)` or
 | `smallest_change(item, wanted)` | The first of those |
 | `with_value(setting, value)` | A new ranking with the change made, if it's allowed |
 
-The time that a call takes grows as n log n for n items, except that `crossings` looks at every pair.
-With a million items and ten criteria, `adjustments` took about 5 seconds, and `explain` and
-`rank_map` about 1. `crossings` took 0.3 seconds for a thousand items.
+The time that a call takes grows in step with the number of criteria, and as n log n for n items,
+except that `crossings` looks at every pair. With a million items and ten criteria, `adjustments`
+took about 5 seconds, and `explain` and `rank_map` about 1. `crossings` took 0.3 seconds for a
+thousand items.
 
 ## What's proved
 **Positions**
@@ -131,6 +132,7 @@ With a million items and ten criteria, `adjustments` took about 5 seconds, and `
 - **By examples:** the wording of each kind of answer and `Problem`, and which `Problem` a refused
   call gives.
 - **Against float division,** and on a few huge numbers: `Fraction.to_float`.
+- **By timing,** with up to 64,000 items or criteria: how each call's time grows.
 
 The claims on crossings, rank maps and the winner's range are also backed by two models that share
 none of their terms. One uses small numbers, and the other numbers that span the Ints.

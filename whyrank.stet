@@ -268,6 +268,7 @@ fn check_items(items: [Item], criteria: [Criterion]) fails Problem {
   claim succeeds
     == (items.all_distinct(item => item.name) and every item in items { item.fits(criteria) })
 
+  criterion_names = Set.of(criteria.map(criterion => criterion.name))
   var names = Set<Text>()
   for at, item in items {
     invariant names.keys() == items[..at].map(each => each.name)
@@ -278,7 +279,7 @@ fn check_items(items: [Item], criteria: [Criterion]) fails Problem {
 
     // A misspelled lock would leave the attribute free to change.
     for name in item.locked {
-      if not criteria.any(criterion => criterion.name == name) { fail :unknown_criterion(name) }
+      if not criterion_names.has(name) { fail :unknown_criterion(name) }
     }
   }
 }

@@ -24,14 +24,7 @@ pub fn Ranking.adjust(self, item: Str, wanted: Int, setting: Setting) -> Outcome
   at = @item_index(item)
   slot = @slot(setting)
   if wanted < 1 { fail :no_such_position(wanted) }
-  if @position_of(at) <= wanted { return :already_there }
-
-  (low, high) = @limits(slot) else return :locked
-  from = @current(slot)
-  found = search.nearest(@leads_over(at, slot), search.Interval { low, high }, from, wanted - 1)
-    else return :impossible
-
-  :change(Change { setting, from, to: found.value, position: found.ahead + 1 })
+  @outcome(at, wanted, slot, @limits(slot))
 }
 
 // Tries each weight, and each of the item's own attributes. The changes come first, from the
@@ -59,12 +52,13 @@ pub fn Ranking.adjustments(self, item: Str, wanted: Int) -> List<Adjustment> fai
     every each in result { result[0].outcome.effort() <= each.outcome.effort() }
   }
 
-  weights = @criteria.map(criterion => Setting.weight(criterion.name))
-  attributes = @criteria.map(criterion => Setting.attribute(item, criterion.name))
-  settings = weights + attributes
+  owner = @item_index(item)
+  if wanted < 1 { fail :no_such_position(wanted) }
+
   var adjustments = List<Adjustment>()
-  for setting in settings {
-    adjustments.push(Adjustment { setting, outcome: @adjust(item, wanted, setting) })
+  for (slot, limits) in @slots_open_to(owner) {
+    outcome = @outcome(owner, wanted, slot, limits)
+    adjustments.push(Adjustment { setting: @setting(slot), outcome })
   }
 
   // Saying where each criterion's two settings are saves the prover a long search for them.
@@ -120,6 +114,46 @@ pub fn Change.distance(self) -> i128 {
   claim result == search.gap(@from, @to)
 
   search.distance(@from, @to)
+}
+
+fn Ranking.outcome(self, item: Size, wanted: Int, slot: Slot, limits: (Int, Int)?) -> Outcome {
+  proved require item < @items.size and wanted >= 1 and @has_slot(slot) and limits == @limits(slot)
+  claim @answers(result, item, wanted, @setting(slot))
+
+  if @position_of(item) <= wanted { return :already_there }
+
+  (low, high) = limits else return :locked
+  from = @current(slot)
+  found = search.nearest(@leads_over(item, slot), search.Interval { low, high }, from, wanted - 1)
+    else return :impossible
+
+  :change(Change { setting: @setting(slot), from, to: found.value, position: found.ahead + 1 })
+}
+
+// Returns each weight and then each of the item's attributes, with its limits.
+fn Ranking.slots_open_to(self, item: Size) -> List<(Slot, (Int, Int)?)> {
+  proved require item < @items.size
+  claim result.size == 2 * @criteria.size
+  claim every at, each in result {
+    each.0
+        == if at < @criteria.size {
+          Slot.weight(at)
+        } else {
+          Slot.attribute(item, at - @criteria.size)
+        }
+      and each.1 == @limits(each.0)
+  }
+
+  // `limits` would search all of the item's locks again for each attribute.
+  locked = Set.of(@items[item].locked)
+  weights =
+    List.filled_by(@criteria.size, column => (Slot.weight(column), @limits(:weight(column))))
+  attributes = List.filled_by(@criteria.size, column => {
+    criterion = @criteria[column]
+    (Slot.attribute(item, column), criterion.attribute_limits(locked.has(criterion.name)))
+  })
+
+  weights + attributes
 }
 
 // Orders outcomes from the most useful to the least.

@@ -142,6 +142,16 @@ fn Ranking.slot(self, setting: Setting) -> Slot fails Problem {
   }
 }
 
+fn Ranking.setting(self, slot: Slot) -> Setting {
+  proved require @has_slot(slot)
+  claim @slot(result) returns found and found == slot
+
+  match slot {
+    :weight(column) => :weight(@criteria[column].name)
+    :attribute(owner, column) => :attribute(@items[owner].name, @criteria[column].name)
+  }
+}
+
 fn Ranking.current(self, slot: Slot) -> Int {
   proved require @has_slot(slot)
 
@@ -183,10 +193,13 @@ fn Ranking.limits(self, slot: Slot) -> (Int, Int)? {
     :weight(column) => @criteria[column].allowed_weights.limits(least_weight)
     :attribute(owner, column) => {
       criterion = @criteria[column]
-      if @items[owner].locked.has(criterion.name) { return none }
-      criterion.allowed_attributes.limits(Int.min_value())
+      criterion.attribute_limits(@items[owner].locked.has(criterion.name))
     }
   }
+}
+
+fn Criterion.attribute_limits(self, is_locked_by_item: Bool) -> (Int, Int)? {
+  if is_locked_by_item { none } else { @allowed_attributes.limits(Int.min_value()) }
 }
 
 // `least` is the lower limit where the caller gave none.

@@ -61,6 +61,8 @@ test "a question with a wrong name or position is refused" {
   expect flats().adjust("Loft", 0, :weight("light")) fails :no_such_position(0)
   expect flats().adjust("Castle", 1, :weight("light")) fails :unknown_item("Castle")
   expect flats().adjust("Harbor", 1, :weight("view")) fails :unknown_criterion("view")
+  expect flats().adjustments("Loft", 0) fails :no_such_position(0)
+  expect flats().smallest_change("Castle", 0) fails :unknown_item("Castle")
 }
 
 test "each adjustment is the one that trying every value finds" (world: World, pick: u8) {
