@@ -51,6 +51,7 @@ test span_text {
   closed(1), none      => "at least 1"
   open(1), none        => "above 1"
   closed(1), closed(1) => "exactly 1"
+  open(1), open(1)     => "above 1 and below 1"
   closed(1), closed(2) => "at least 1 and at most 2"
   closed(1), open(2)   => "at least 1 and below 2"
   open(1), closed(2)   => "above 1 and at most 2"
