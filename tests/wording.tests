@@ -58,6 +58,30 @@ test span_text {
   open(1), open(2)     => "above 1 and below 2"
 }
 
+// Reads a span's words as a person would.
+fn is_described_by(words: Str, weight: Int) -> Bool {
+  words.split_text(" and ").all(clause => {
+    (relation, number) = clause.cut_last(' ')
+    limit = number?.to_int() else panic("a clause ends with a number")
+    match relation {
+      "at least" => weight >= limit
+      "above" => weight > limit
+      "at most" => weight <= limit
+      "below" => weight < limit
+      "exactly" => weight == limit
+      else => panic("unknown words")
+    }
+  })
+}
+
+test "any span's words describe just the weights that it has" {
+  bounds = [1, 3].flat_map(weight => [closed(weight), open(weight)])
+  span = Span { from: bounds[each(0..4)], to: bounds.get(each(0..=4)) }
+  for weight in 0..=4 {
+    expect is_described_by("{span}", weight) == span.has(Fraction(weight))
+  }
+}
+
 test "each kind of lead has its own words" {
   expect Lead.leads_on_all.description == "leads on every criterion"
   expect Lead.leads_or_level_on_all.description == "leads or is level on every criterion"
