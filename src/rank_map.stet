@@ -303,7 +303,7 @@ Span is Shown {
   fn text(self) -> Text {
     start = "{if @from.is_included { "at least" } else { "above" }} {@from.weight}"
     to = @to else return start
-    if to.weight == @from.weight { return "exactly {to.weight}" }
+    if to == @from and to.is_included { return "exactly {to.weight}" }
     "{start} and {if to.is_included { "at most" } else { "below" }} {to.weight}"
   }
 }
