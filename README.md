@@ -85,8 +85,9 @@ thousand items.
 - `position` is 1 plus the number of rivals that are ahead, by exact scores and the rule for ties.
   `standings` lists each item once, best first, with that position and its exact score.
 - `leaders_over` returns exactly the rivals that are better on every criterion.
-- `explain` gives the true position. Each rival that it says is ahead really is, and is said to lead
-  on every criterion exactly when it does.
+- `explain` gives the true position and score, and each criterion's share of that. It lists exactly
+  the rivals that are ahead, best first. Each has its true margin and gap on each criterion, and is
+  said to lead on every criterion exactly when it does.
 
 **Suggestions**
 - `with_value` accepts a change from `adjust` or `smallest_change`, and the item then has the
@@ -94,7 +95,7 @@ thousand items.
 - No smaller change to that setting works. For `smallest_change`, nor does a smaller one to any
   weight or to any of the item's own attributes.
 - `adjust` says `:impossible` only when no allowed Int works, `:locked` only of a locked setting,
-  and `:already_there` exactly when the item is. `adjustments` gives such an answer for every weight
+  and `:already_there` exactly when the item is. `adjustments` gives one such answer for each weight
   and each of the item's attributes.
 - For an item that isn't already there, `smallest_change` says `:locked` exactly when all of those
   settings are, and `:impossible` exactly when some aren't and none of them can do it.
@@ -126,9 +127,9 @@ thousand items.
 - Making a `Fraction` of your own with a denominator of 0 panics. That's checked at run time.
 
 ### Only tested
-- **Against a slow model,** with three criteria and small numbers: the rest of `explain` (its
-  amounts, its ties, the other kinds of lead, and that it lists every rival ahead, in order), the
-  order of `adjustments` after the first, and which of two equally small changes is suggested.
+- **Against a slow model,** with three criteria and small numbers: the rest of `explain` (whom the
+  item ties with, and the other kinds of lead), the order of `adjustments` after the first, and
+  which of two equally small changes is suggested.
 - **By examples:** the wording of each kind of answer and `Problem`, and which `Problem` a refused
   call gives.
 - **Against float division,** and on a few huge numbers: `Fraction.to_float`.

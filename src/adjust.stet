@@ -34,6 +34,7 @@ pub fn Ranking.adjustments(self, item: Str, wanted: Int) -> List<Adjustment> fai
   claim never panics except ["deep recursion"]
   claim terminates
   claim fails == (@item_index(item) fails _ or wanted < 1)
+  claim if succeeds { result.size == 2 * @criteria.size }
   claim if succeeds {
     every each in result {
       @answers(each.outcome, @item_index(item), wanted, each.setting)

@@ -37,6 +37,21 @@ pub fn Ranking.explain(self, item: Str) -> Explanation fails Problem {
     every rival in result.ahead { @describes(rival, @item_index(item)) }
   }
 
+  claim if succeeds {
+    own = @item_index(item)
+    rivals = @best_first().filter(rival => @outranks(rival, own))
+    result.ahead.map(rival => rival.name) == rivals.map(rival => @items[rival].name)
+  }
+
+  claim if succeeds {
+    ours = @items[@item_index(item)].attributes
+    result.score.value() == exact_score(@criteria, ours)
+      and result.points.size == @criteria.size
+      and every column, criterion in @criteria {
+        result.points[column].is_share(criterion, exact_points(criterion, ours[column]))
+      }
+  }
+
   at = @item_index(item)
   ours = @items[at].attributes
   order = @best_first()
@@ -83,11 +98,28 @@ pub spec fn is_better_on_all(criteria: [Criterion], rival: Item, item: Item) -> 
     }
 }
 
-// Whether this rival really is ahead, and is said to lead on every criterion exactly when it does.
+// Whether this rival really is ahead, by these amounts, and is said to lead on every criterion
+// exactly when it does.
 spec fn Ranking.describes(self, rival: Rival, item: Int) -> Bool {
   @item_index(rival.name) returns at
     and @outranks(at, item)
     and (rival.lead is :leads_on_all) == is_better_on_all(@criteria, @items[at], @items[item])
+    and rival.has_amounts(@criteria, @items[at].attributes, @items[item].attributes)
+}
+
+spec fn Rival.has_amounts(self, criteria: [Criterion], theirs: [Int], ours: [Int]) -> Bool {
+  @margin.value() == exact_score(criteria, theirs) - exact_score(criteria, ours)
+    and @gaps.size == criteria.size
+    and theirs.size == criteria.size
+    and ours.size == criteria.size
+    and every at, criterion in criteria {
+      gap = exact_points(criterion, theirs[at]) - exact_points(criterion, ours[at])
+      @gaps[at].is_share(criterion, gap)
+    }
+}
+
+spec fn Points.is_share(self, criterion: Criterion, amount: Int) -> Bool {
+  @criterion == criterion.name and @amount.value() == amount
 }
 
 // Returns how much better the rival's attribute is than the item's, before it's weighted.
