@@ -5,10 +5,20 @@
   written as 35. If any fraction were allowed, there would often be no smallest change, since a
   weight could always be a little closer to the one where two items tie. So "impossible" means that
   no allowed *whole* number works, even if the rank map shows a better place between two of them.
+  With weights 1 and 1, an item that wins from 3/10 to 7/10 is told `:impossible`, but with 10 and 10
+  it's told to use 7. The alternative is to let the caller give a step, such as 1/100.
 - **Who wins a tie?** The spec doesn't say, so the caller chooses. By default it's the item that was
   listed first.
 - **What is "smallest" across settings with different units?** It's the least difference between the
-  old number and the new one. Each setting's own answer is available too.
+  old number and the new one. So writing the weights as 350 and not 35 favors changes to attributes.
+  The alternative is the least change in proportion. Each setting's own answer is available too.
+- **May a suggestion set the last nonzero weight to 0?** It may, unless the caller allows only
+  `:at_least(1)`. Every item then ties, so even one that trails on every criterion can be told that
+  this makes it number 1. The alternative is never to allow all the weights to be 0.
+- **Does a winner hold where it only shares first place?** Yes, under `:share_better`, though
+  `winner_range` at that weight may name the other item. The alternative is to leave that weight out.
+- **Do items that share a position at weight 0, and then part, "trade places"?** They're listed as
+  crossing at 0, since a position changes. The alternative is to list only true reversals.
 - **May a suggestion change a rival's attribute?** Only if the caller asks about that setting.
 - **Does a rival that's level on one criterion "lead on every criterion"?** No. An explanation marks
   it as leading or level on all of them.
@@ -33,8 +43,6 @@
 - Limits apply only to changes, so a current value may be outside them. A suggestion is then inside.
 - Even a `:free` setting can only be given an Int, so a change that needs more is `:impossible`. A
   crossing or a stretch may lie beyond the Ints.
-- A suggestion may set the last nonzero weight to 0, which makes every item tie. To rule that out,
-  allow `:at_least(1)`.
 - Of two equally small changes to one setting, the lower value is suggested. Between settings,
   weights come before attributes, each in the criteria's order.
 - Unless the item is already there, `smallest_change` is `:locked` exactly when every weight and

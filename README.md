@@ -48,8 +48,8 @@ example.
 ## The ranking
 - **A score** is the sum of an item's attributes, each times its criterion's weight. A criterion
   with `better: :lower` is subtracted. Attributes aren't rescaled. The highest score has position 1.
-- **Weights are whole numbers,** 0 or more. Only their ratios matter, so write 0.35 as 35, or as 350
-  for finer suggestions. Weights and attributes may be as large as any Int.
+- **Weights are whole numbers,** 0 or more. Positions depend only on their ratios, so write 0.35 as
+  35, or as 350 for finer suggestions. Weights and attributes may be as large as any Int.
 - **Ties** follow the third argument of `Ranking.new`. With `:listed_first`, the default, the earlier
   item wins (1, 2, 3, 4). `:share_better` gives 1, 2, 2, 4, and `:share_worse` gives 1, 3, 3, 4. If
   you don't know how your tool breaks ties, use `:share_worse`, whose suggestions never rely on one.

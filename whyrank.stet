@@ -35,7 +35,7 @@ pub table Better | sign: Int {
 // weight can't be negative.
 pub type Allowed = free | locked | at_least(Int) | at_most(Int) | between(Int, Int)
 
-// Only the ratios between weights matter, so write 0.35 and 0.65 as 35 and 65.
+// Positions depend only on the ratios between weights, so write 0.35 and 0.65 as 35 and 65.
 pub data Criterion {
   name: Text,
   weight: Int,
