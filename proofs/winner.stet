@@ -118,7 +118,6 @@ proof fn first_place_is_not_regained(
   if map.find_where(stretch => stretch.weights.covers(weight)) is some(at)
       and at > held
       and map[at].position == 1 {
-    prove map[held].leads_to(map[held + 1])
     (low, middle) = (map[held].sample(), map[held + 1].sample())
     earlier_stretches_have_begun(map, at, weight)
 

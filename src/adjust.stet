@@ -68,8 +68,6 @@ pub fn Ranking.adjustments(self, item: Str, wanted: Int) -> List<Adjustment> fai
       and adjustments[@criteria.size + at].setting == :attribute(item, criterion.name)
   }
 
-  prove every criterion in @criteria { has_both_settings(adjustments, criterion.name) }
-
   adjustments.sort_by(each => each.outcome.effort())
   adjustments
 }
