@@ -56,6 +56,11 @@ example.
 - **Limits** on changes are a criterion's `allowed_weights` and `allowed_attributes`: `:free` (the
   default), `:locked`, `:at_least(n)`, `:at_most(n)` or `:between(low, high)`. Set them, or you may
   be told to charge a negative rent. An item's `locked: ["rent"]` locks just its own attribute.
+  Whatever its limits and its current value, **a weight can't be set to 0 while every other weight
+  is 0,** since all the items would tie. That's never suggested, and `with_value` refuses it. If no
+  other allowed value works, the weight is `:impossible`, and it's `:locked` only if you locked it.
+  A ranking may still start with every weight at 0, and crossings, rank maps and the winner's range
+  still begin at 0.
 
 ## The calls
 Items and criteria are given by name. A *setting* is `:weight(criterion)` or

@@ -90,6 +90,8 @@ pub type Ranking {
   pub readonly items: List<Item>,
   pub readonly ties: Ties,
   scores: List<Integer>,
+  // Kept so that one weight's limits don't need a search of the others.
+  positive_weight_count: Int,
 }
   claim every item in @items { item.attributes.size == @criteria.size }
   claim every criterion in @criteria { criterion.weight >= 0 and criterion.has_sound_limits() }
@@ -99,6 +101,7 @@ pub type Ranking {
   claim every at, item in @items {
     @scores[at].value() == exact_score(@criteria, item.attributes)
   }
+  claim @positive_weight_count == @criteria.count(criterion => criterion.weight > 0)
 
 pub data Standing { item: Text, position: Int, score: Integer }
 
@@ -294,7 +297,8 @@ fn scored(take criteria: List<Criterion>, take items: List<Item>, ties: Ties) ->
   proved require every item in items { item.attributes.size == criteria.size }
 
   scores = items.map(item => score(criteria, item.attributes))
-  Ranking { criteria, items, ties, scores }
+  positive_weight_count = criteria.count(criterion => criterion.weight > 0)
+  Ranking { criteria, items, ties, scores, positive_weight_count }
 }
 
 // Returns the attribute with its sign set so that more is always better.

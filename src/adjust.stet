@@ -122,6 +122,8 @@ fn Ranking.outcome(self, item: Size, wanted: Int, slot: Slot, limits: (Int, Int)
   if @position_of(item) <= wanted { return :already_there }
 
   (low, high) = limits else return :locked
+  if low > high { return :impossible }
+
   from = @current(slot)
   found = search.nearest(@leads_over(item, slot), search.Interval { low, high }, from, wanted - 1)
     else return :impossible

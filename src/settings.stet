@@ -48,9 +48,14 @@ spec fn Ranking.is_locked(self, slot: Slot) -> Bool {
 
 spec fn Ranking.allows(self, slot: Slot, value: Int) -> Bool {
   @has_slot(slot) and not @is_locked(slot) and match slot {
-    :weight(column) => value >= 0 and @criteria[column].allowed_weights.admits(value)
+    :weight(column) => (value > 0 or (value == 0 and @has_weight_besides(column)))
+      and @criteria[column].allowed_weights.admits(value)
     :attribute(_, column) => @criteria[column].allowed_attributes.admits(value)
   }
+}
+
+spec fn Ranking.has_weight_besides(self, column: Int) -> Bool {
+  any at, criterion in @criteria { at != column and criterion.weight > 0 }
 }
 
 spec fn Allowed.admits(self, value: Int) -> Bool {
@@ -185,12 +190,20 @@ fn Ranking.score_lines(self, slot: Slot) -> List<ScoreLine> {
   })
 }
 
-// Returns the least and greatest values that a slot may be given, or none if it's locked.
+// Returns the least and greatest values that a slot may be given, or none if it's locked. If it
+// isn't locked and yet no value is allowed, the least is above the greatest.
 fn Ranking.limits(self, slot: Slot) -> (Int, Int)? {
   proved require @has_slot(slot)
 
   match slot {
-    :weight(column) => @criteria[column].allowed_weights.limits(least_weight)
+    :weight(column) => {
+      criterion = @criteria[column]
+      (low, high) = try criterion.allowed_weights.limits(least_weight)
+
+      // With every weight at 0, all the items would tie, and nothing would be ranked.
+      are_others_zero = @positive_weight_count == Int(criterion.weight > 0)
+      (if are_others_zero { max(low, 1) } else { low }, high)
+    }
     :attribute(owner, column) => {
       criterion = @criteria[column]
       criterion.attribute_limits(@items[owner].locked.has(criterion.name))

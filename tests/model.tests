@@ -125,6 +125,10 @@ pub fn Model.is_locked(self, cell: Cell) -> Bool {
 pub fn Model.allows(self, cell: Cell, value: Int) -> Bool {
   if @is_locked(cell) or (cell.owner is none and value < 0) { return false }
   criterion = @criteria[cell.column]
+  if cell.owner is none and value == 0 {
+    if @criteria.all(other => other.name == criterion.name or other.weight == 0) { return false }
+  }
+
   match if cell.owner is none { criterion.allowed_weights } else { criterion.allowed_attributes } {
     :free | :locked => true
     :at_least(low) => value >= low
