@@ -32,6 +32,22 @@ pub proof fn the_smallest_change_works(ranking: Ranking, item: Str, wanted: Int)
   }
 }
 
+pub proof fn each_adjustment_works(ranking: Ranking, item: Str, wanted: Int, at: Size) {
+  claim if ranking.adjustments(item, wanted) returns all
+      and at < all.size
+      and all[at].outcome is :change(change) {
+    change.position <= wanted
+      and ranking.with_value(change.setting, change.to) returns changed
+      and changed.position(item) == change.position
+  }
+
+  if ranking.adjustments(item, wanted) returns all
+      and at < all.size
+      and all[at].outcome is :change(change) {
+    prediction_holds(ranking, item, change.setting, change.to)
+  }
+}
+
 // If a caller finds a value that works by themselves, then they weren't told that the setting was
 // locked or impossible, and weren't told to move it further.
 pub proof fn no_better_value_is_missed(
@@ -92,6 +108,15 @@ pub proof fn locks_hold(ranking: Ranking, setting: Setting, value: Int) {
           }
         }
     }
+  }
+}
+
+// No change switches off the last weight. That covers suggestions too, since `with_value` accepts
+// each one.
+pub proof fn a_weight_remains(ranking: Ranking, setting: Setting, value: Int) {
+  require any criterion in ranking.criteria { criterion.weight > 0 }
+  claim if ranking.with_value(setting, value) returns changed {
+    any criterion in changed.criteria { criterion.weight > 0 }
   }
 }
 

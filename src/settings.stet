@@ -197,18 +197,23 @@ fn Ranking.limits(self, slot: Slot) -> (Int, Int)? {
 
   match slot {
     :weight(column) => {
-      criterion = @criteria[column]
-      (low, high) = try criterion.allowed_weights.limits(least_weight)
+      (low, high) = try @criteria[column].allowed_weights.limits(least_weight)
 
       // With every weight at 0, all the items would tie, and nothing would be ranked.
-      are_others_zero = @positive_weight_count == Int(criterion.weight > 0)
-      (if are_others_zero { max(low, 1) } else { low }, high)
+      (if @are_other_weights_zero(column) { max(low, 1) } else { low }, high)
     }
     :attribute(owner, column) => {
       criterion = @criteria[column]
       criterion.attribute_limits(@items[owner].locked.has(criterion.name))
     }
   }
+}
+
+fn Ranking.are_other_weights_zero(self, column: Size) -> Bool {
+  proved require column < @criteria.size
+  claim result == not @has_weight_besides(column)
+
+  @positive_weight_count == Int(@criteria[column].weight > 0)
 }
 
 fn Criterion.attribute_limits(self, is_locked_by_item: Bool) -> (Int, Int)? {
