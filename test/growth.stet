@@ -12,7 +12,8 @@ const allowed_slowdown = 8
 const allowed_delay = 200ms
 const tries = 3
 
-type Shape = many_items | many_criteria
+// `one_weight` has many criteria too. All but the last weigh 0, so a search for a weight is long.
+type Shape = many_items | many_criteria | one_weight
 
 type Call =
   | new
@@ -33,8 +34,11 @@ type Call =
 fn Shape.ranking(self, size: Size) -> Ranking {
   (item_count, criterion_count) = if self is :many_items { (size, 3) } else { (3, size) }
   var rng = random.new(7)
-  criteria =
-    List.filled_by(criterion_count, at => Criterion { name: "c{at}", weight: 1 + rng.below(100) })
+  criteria = List.filled_by(criterion_count, at => Criterion {
+    name: "c{at}",
+    weight: if self is :one_weight and at < criterion_count - 1 { 0 } else { 1 + rng.below(100) },
+  })
+
   items = List.filled_by(item_count, at => Item {
     name: "i{at}",
     attributes: criteria.map(_ => rng.below(100)),

@@ -1,5 +1,6 @@
 // A weight can't be set to 0 while every other weight is 0.
-import whyrank { Allowed, Criterion, Item, Outcome, Ranking, Ties }
+import whyrank { Allowed, Criterion, Item, Ranking, Ties }
+import ./model { World }
 import ./samples { plane }
 
 // Item a is dearer than b, and better.
@@ -95,4 +96,26 @@ test "a ranking may start with every weight at 0, but none can then be set to 0"
   expect "{ranking.smallest_change("b", 1)}" == "raise the weight of x from 0 to 1, to be number 1"
   expect ranking.with_value(:weight("x"), 0) fails :not_allowed(:weight("x"), 0)
   expect ranking.with_value(:attribute("b", "x"), 0) succeeds
+}
+
+test "with one weight left, each answer is the model's, and keeps a weight above 0" (
+  world: World,
+  pick: u8,
+) {
+  var model = world.model()
+  for column in 0..model.criteria.size {
+    edit criterion = model.criteria[column]
+    criterion.weight = if column == pick % 3 { criterion.weight + 1 } else { 0 }
+  }
+
+  ranking = model.ranking()
+  for at, item in model.items {
+    for cell in model.cells().filter(cell => cell.owner is none) {
+      outcome = ranking.adjust(item.name, 1, model.setting(cell))
+      expect outcome == model.adjust(at, 1, cell)
+      if outcome is :change(change) {
+        expect ranking.with_value(change.setting, change.to).criteria.any(each => each.weight > 0)
+      }
+    }
+  }
 }
