@@ -95,17 +95,18 @@ thousand items.
   said to lead on every criterion exactly when it does.
 
 **Suggestions**
-- `with_value` accepts a change from `adjust` or `smallest_change`, and the item then has the
-  position that the change named, which is the wanted one or better.
-- No smaller change to that setting works. For `smallest_change`, nor does a smaller one to any
-  weight or to any of the item's own attributes.
+- `with_value` accepts a change from `adjust`, `adjustments` or `smallest_change`, and the item then
+  has the position that the change named, which is the wanted one or better.
+- No smaller allowed change to that setting works. For `smallest_change`, nor does a smaller one to
+  any weight or to any of the item's own attributes.
 - `adjust` says `:impossible` only when no allowed Int works, `:locked` only of a locked setting,
   and `:already_there` exactly when the item is. `adjustments` gives one such answer for each weight
   and each of the item's attributes.
 - For an item that isn't already there, `smallest_change` says `:locked` exactly when all of those
   settings are, and `:impossible` exactly when some aren't and none of them can do it.
 - `with_value` changes only the number that you name, and never one that's locked, or to a value
-  outside its limits.
+  outside its limits. It sets a weight to 0 only while another is above 0.
+- If any weight is above 0, one still is after any change that's suggested or made.
 
 **As one weight varies,** over every fraction from 0 upward, including those at which items tie
 - `crossings` has each pair whose order changes once, and no other, in order of weight. That
