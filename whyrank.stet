@@ -142,6 +142,7 @@ pub fn Ranking.standings(self) -> List<Standing> {
   groups = order.chunks_by(at => @scores.get(at))
   var standings = List<Standing>()
   for group, tied in groups {
+    // The standings so far are right, and end where the score changes.
     invariant @are_standings(standings, order) and @changes_at(order, standings.size)
     invariant identical(groups[group..], order[standings.size..].chunks_by(at => @scores.get(at)))
 
