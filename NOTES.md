@@ -1,7 +1,9 @@
 # Notes
 
 ## Open questions
-None.
+- A refused transfer "names any weight at fault, the giver before the taker". If both are at fault
+  for the same reason, should it name both? For now it names just the giver, as a `Problem` names
+  one setting.
 
 ## Rules that must always hold
 1. My item's position follows from the exact scores and the rule for ties. Nothing is rounded, and
@@ -16,11 +18,18 @@ None.
 7. A rival is said to lead on every criterion exactly when it does.
 8. A valid ranking is accepted, and every valid question about it gets an answer.
 9. If any weight is above 0, one still is after any change that the package suggests or makes.
+10. A transfer keeps the total of the weights, changes nothing but those two, and never breaks a lock
+    or a limit.
+11. A suggested transfer is accepted when I make it, and my item then has the position that it named.
+    No allowed transfer of fewer points works, and I'm told that it's impossible only when none does.
+12. A giver and taker's rank map and winner's range are right at every weight that they cover,
+    including the exact fractions at which items tie.
 
 ## Other rules that a user would notice
 - 0 isn't an allowed value for a weight while every other weight is 0, whatever its limits, its
   current value and the rule for ties. If its limits admit nothing else, it's `:impossible`. It's
-  `:locked` only if the caller locked it.
+  `:locked` only if the caller locked it. But a transfer may take all of the only weight above 0,
+  since the taker then has it.
 - "Impossible" means that no allowed *whole* number works, even if the rank map shows a better place
   between two of them.
 - "Smallest" is the least difference between the old number and the new one, whatever their units.
@@ -28,10 +37,21 @@ None.
 - A rival's attribute is tried only if the caller asks about that setting.
 - A rival that's level on a criterion doesn't lead on every criterion. If it leads on the rest, an
   explanation marks it as leading or level on all of them.
-- Crossings, rank maps and the winner's range cover every weight from 0 upward, whether or not that
-  value is allowed. A tie at weight 0 counts as a crossing, unless the item that pulls away already
-  wins that tie by being listed first.
+- For one weight, crossings, rank maps and the winner's range cover every value from 0 upward,
+  whether or not it's allowed. A tie at weight 0 counts as a crossing, unless the item that pulls
+  away already wins that tie by being listed first.
+- For a giver and taker, a rank map and the winner's range are told in the taker's weight, from 0 to
+  the sum of the two, with both ends included, whatever the locks and limits.
 - Changing one weight leaves the others as they are. They aren't rescaled to keep a total.
+- A transfer moves a whole number of points, 1 or more. Neither weight may be locked, and each has to
+  end within its limits, at 0 or more, and no larger than an Int. So where a weight is now outside
+  its limits, a small transfer may be refused and a larger one allowed.
+- Transfers are listed by fewest points, then the impossible, then the locked. Equals go by the
+  giver's place among the criteria, and then the taker's. With one criterion, even a locked one, the
+  smallest transfer is `:impossible`, unless the item is already there.
+- A request about a transfer is refused for the first of these: an unknown item, giver or taker; one
+  criterion as both; a wanted position below 1, or fewer than 1 point. Making one is then refused for
+  a lock, and then for where a weight would end, each time for the giver before the taker.
 - Limits apply only to changes, so a current value may be outside them. A suggestion is then inside.
 - Even a `:free` setting can only be given an Int, so a change that needs more is `:impossible`. A
   crossing or a stretch may lie beyond the Ints.
