@@ -12,6 +12,7 @@ pub module
 must only panic explicitly
 
 part src/explain, src/sweep, src/rank_map, src/settings, src/adjust, src/promises
+part src/transfer
 part proofs/standings, proofs/sweep, proofs/stretches, proofs/rank_map, proofs/winner
 
 import big { Integer }
@@ -66,6 +67,9 @@ pub type Problem =
   | no_such_position(Int)
   | locked(Setting)
   | not_allowed(Setting, Int)
+  | same_criterion(Text)
+  | too_few_points(Int)
+  | weight_too_large(Text)
 
 Problem is Shown {
   fn text(self) -> Text {
@@ -81,6 +85,9 @@ Problem is Shown {
       :no_such_position(wanted) => "there's no position {wanted}, since the best is 1"
       :locked(setting) => "{setting} is locked"
       :not_allowed(setting, value) => "{setting} isn't allowed to be {value}"
+      :same_criterion(name) => "{name} can't be both the giver and the taker"
+      :too_few_points(points) => "a transfer needs at least 1 point, not {points}"
+      :weight_too_large(name) => "the weight of {name} can't be larger than {Int.max_value()}"
     }
   }
 }

@@ -129,8 +129,16 @@ pub fn Model.allows(self, cell: Cell, value: Int) -> Bool {
     if @criteria.all(other => other.name == criterion.name or other.weight == 0) { return false }
   }
 
-  match if cell.owner is none { criterion.allowed_weights } else { criterion.allowed_attributes } {
-    :free | :locked => true
+  admits(
+    if cell.owner is none { criterion.allowed_weights } else { criterion.allowed_attributes },
+    value,
+  )
+}
+
+fn admits(limits: Allowed, value: Int) -> Bool {
+  match limits {
+    :free => true
+    :locked => false
     :at_least(low) => value >= low
     :at_most(high) => value <= high
     :between(low, high) => low <= value <= high
@@ -169,4 +177,27 @@ pub fn Model.adjust(self, item: Int, wanted: Int, cell: Cell) -> Outcome {
   }
 
   :impossible
+}
+
+// Returns every giver and taker, by the giver's place and then the taker's.
+pub fn Model.pairs(self) -> List<(Int, Int)> {
+  size = @criteria.size
+  List.filled_by(size * size, at => (at / size, at % size)).filter(pair => pair.0 != pair.1)
+}
+
+// Returns none if the transfer isn't allowed.
+pub fn Model.transferred(self, giver: Int, taker: Int, points: Int) -> Model? {
+  if points < 1 { return none }
+
+  var changed = self
+  changed.criteria[giver].weight -= points
+  changed.criteria[taker].weight += points
+  for column in [giver, taker] {
+    criterion = changed.criteria[column]
+    if criterion.weight < 0 or not admits(criterion.allowed_weights, criterion.weight) {
+      return none
+    }
+  }
+
+  changed
 }

@@ -1,5 +1,5 @@
 // Rankings that several tests use.
-import whyrank { Criterion, Item, Ranking, Ties }
+import whyrank { Allowed, Criterion, Item, Ranking, Ties }
 
 // The scores are Harbor 25, Garden 21, Loft 14 and Cellar 5.
 pub fn flats() -> Ranking {
@@ -42,4 +42,35 @@ pub fn plane(weights: (Int, Int), points: [(Int, Int)], ties: Ties = :listed_fir
   })
 
   Ranking.new(criteria, items, ties)
+}
+
+// The scores are a 7700, b 7250 and c 7000. `price` and `quality` are the limits on those weights.
+pub fn tender(
+  price: Allowed = :free,
+  quality: Allowed = :free,
+  ties: Ties = :listed_first,
+) -> Ranking {
+  criteria = [
+    Criterion { name: "price", weight: 50, allowed_weights: price },
+    Criterion { name: "quality", weight: 30, allowed_weights: quality },
+    Criterion { name: "service", weight: 20 },
+  ]
+
+  items = [
+    Item { name: "a", attributes: [90, 60, 70] },
+    Item { name: "b", attributes: [70, 85, 60] },
+    Item { name: "c", attributes: [60, 70, 95] },
+  ]
+
+  Ranking.new(criteria, items, ties)
+}
+
+pub fn only_price_counts() -> Ranking {
+  criteria = [
+    Criterion { name: "price", weight: 2, better: :lower },
+    Criterion { name: "quality", weight: 0 },
+  ]
+
+  items = [Item { name: "a", attributes: [700, 9] }, Item { name: "b", attributes: [500, 5] }]
+  Ranking.new(criteria, items)
 }

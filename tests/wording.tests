@@ -22,6 +22,13 @@ test "a refused change names its setting" {
     == "Loft's rent isn't allowed to be -1"
 }
 
+test "a refused transfer says why" {
+  expect problem_text(:same_criterion("rent")) == "rent can't be both the giver and the taker"
+  expect problem_text(:too_few_points(0)) == "a transfer needs at least 1 point, not 0"
+  expect problem_text(:weight_too_large("rent"))
+    == "the weight of rent can't be larger than 9223372036854775807"
+}
+
 // Returns the outcome's words, by itself and in a list of adjustments.
 fn outcome_texts(outcome: Outcome) -> (Text, Text) {
   adjustment = Adjustment { setting: :weight("rent"), outcome }

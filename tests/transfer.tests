@@ -1,0 +1,82 @@
+// Making a transfer.
+import whyrank { Ranking }
+import ./model { World }
+import ./samples { only_price_counts, plane, tender }
+
+fn weights_of(ranking: Ranking) -> List<Int> { ranking.criteria.map(each => each.weight) }
+
+fn scores_of(ranking: Ranking) -> List<Text> {
+  ranking.standings().map(each => "{each.item} {each.score}")
+}
+
+test "a transfer moves points between two weights, and scores the items again" {
+  expect scores_of(tender()) == ["a 7700", "b 7250", "c 7000"]
+  changed = tender().with_transfer("price", "quality", 11)
+  expect weights_of(changed) == [39, 41, 20]
+  expect scores_of(changed) == ["b 7415", "a 7370", "c 7110"]
+}
+
+test "a weight that's outside its limits has to end inside them" {
+  ranking = tender(quality: :between(45, 60))
+  expect ranking.with_transfer("price", "quality", 11) fails :not_allowed(:weight("quality"), 41)
+  expect weights_of(ranking.with_transfer("price", "quality", 15)) == [35, 45, 20]
+  expect ranking.with_transfer("quality", "price", 1) fails :not_allowed(:weight("quality"), 29)
+}
+
+test "the only weight above 0 may give away all of its points, and no more" {
+  ranking = only_price_counts()
+  expect scores_of(ranking.with_transfer("price", "quality", 2)) == ["a 18", "b 10"]
+  expect ranking.with_transfer("price", "quality", 3) fails :not_allowed(:weight("price"), -1)
+}
+
+test "a transfer needs a point or more, and two criteria" {
+  ranking = only_price_counts()
+  expect ranking.with_transfer("price", "quality", 0) fails :too_few_points(0)
+  expect ranking.with_transfer("price", "quality", -1) fails :too_few_points(-1)
+  expect ranking.with_transfer("price", "price", 1) fails :same_criterion("price")
+}
+
+test "the total may be larger than an Int, but a weight may not" {
+  most = Int.max_value()
+  expect plane((most, most), [(1, 0), (0, 1)]).with_transfer("x", "y", 1) fails :weight_too_large(
+    "y"
+  )
+  expect weights_of(plane((most, 1), []).with_transfer("x", "y", most - 1)) == [1, most]
+}
+
+test "names are checked first, then points, locks and limits, the giver's before the taker's" {
+  locked = tender(price: :locked, quality: :locked)
+  expect locked.with_transfer("speed", "size", 0) fails :unknown_criterion("speed")
+  expect locked.with_transfer("price", "size", 0) fails :unknown_criterion("size")
+  expect locked.with_transfer("size", "size", 0) fails :unknown_criterion("size")
+  expect locked.with_transfer("price", "price", 0) fails :same_criterion("price")
+  expect locked.with_transfer("price", "quality", 0) fails :too_few_points(0)
+  expect locked.with_transfer("quality", "price", 1) fails :locked(:weight("quality"))
+  expect tender(quality: :locked).with_transfer("price", "quality", 60) fails :locked(
+    :weight("quality")
+  )
+
+  limited = tender(price: :at_least(40), quality: :at_most(35))
+  expect limited.with_transfer("price", "quality", 11) fails :not_allowed(:weight("price"), 39)
+  expect limited.with_transfer("price", "quality", Int.max_value()) fails :not_allowed(
+    :weight("price"),
+    _,
+  )
+}
+
+test "just the transfers that the model allows are made, and nothing else changes" (world: World) {
+  model = world.model()
+  ranking = model.ranking()
+  for (giver, taker) in model.pairs() {
+    (from, to) = (model.criteria[giver].name, model.criteria[taker].name)
+    for points in -1..=5 {
+      if model.transferred(giver, taker, points) is some(expected) {
+        changed = ranking.with_transfer(from, to, points)
+        expect changed.criteria == expected.criteria
+        expect changed.items == model.items and changed.ties == model.ties
+      } else {
+        expect ranking.with_transfer(from, to, points) fails _
+      }
+    }
+  }
+}
