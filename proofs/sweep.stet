@@ -13,6 +13,18 @@ spec fn ScoreLine.at(self, weight: Ratio) -> Int {
   @intercept.value() * weight.bottom + @slope * weight.top
 }
 
+spec fn whole(weight: Int) -> Ratio { Ratio { top: weight, bottom: 1 } }
+
+spec fn outranks_on(lines: [ScoreLine], rival: Int, item: Int, ties: Ties, weight: Ratio) -> Bool {
+  0 <= rival < lines.size
+    and 0 <= item < lines.size
+    and beats(ties, rival, lines[rival].at(weight), item, lines[item].at(weight))
+}
+
+spec fn position_on(lines: [ScoreLine], item: Int, ties: Ties, weight: Ratio) -> Int {
+  1 + range_list(0, lines.size).count(rival => outranks_on(lines, rival, item, ties, weight))
+}
+
 spec fn passes(lines: [ScoreLine], rising: Int, falling: Int) -> Bool {
   0 <= rising < lines.size
     and 0 <= falling < lines.size

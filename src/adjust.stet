@@ -125,8 +125,9 @@ fn Ranking.outcome(self, item: Size, wanted: Int, slot: Slot, limits: (Int, Int)
   if low > high { return :impossible }
 
   from = @current(slot)
-  found = search.nearest(@leads_over(item, slot), search.Interval { low, high }, from, wanted - 1)
-    else return :impossible
+  leads = leads_over(@score_lines(slot), item, @ties)
+  found =
+    search.nearest(leads, search.Interval { low, high }, from, wanted - 1) else return :impossible
 
   :change(Change { setting: @setting(slot), from, to: found.value, position: found.ahead + 1 })
 }
@@ -214,25 +215,23 @@ spec fn Ranking.works(self, slot: Slot, value: Int, item: Int, wanted: Int) -> B
   @allows(slot, value) and @position_if(slot, value, item) <= wanted
 }
 
-// Returns each item's lead over this one, as the value in a slot varies. Scores are whole numbers,
-// so winning a tie is worth the same as one more point.
-fn Ranking.leads_over(self, item: Size, slot: Slot) -> List<search.Lead> {
-  proved require item < @items.size and @has_slot(slot)
+// Returns each item's lead over this one, as their scores follow these lines. Scores are whole
+// numbers, so winning a tie is worth the same as one more point.
+fn leads_over(lines: [ScoreLine], item: Size, ties: Ties) -> List<search.Lead> {
+  proved require item < lines.size
   claim every value: Int {
-    search.ahead_at(result, value) + 1 == @position_if(slot, value, item)
+    search.ahead_at(result, value) + 1 == position_on(lines, item, ties, whole(value))
   }
 
-  lines = @score_lines(slot)
   ours = lines[item]
   var leads = List<search.Lead>()
   for rival, theirs in lines {
     invariant every value: Int {
-      search.ahead_at(leads, value) == range_list(0, rival).count(other => {
-        beats(@ties, other, @score_if(slot, value, other), item, @score_if(slot, value, item))
-      })
+      search.ahead_at(leads, value)
+        == range_list(0, rival).count(other => outranks_on(lines, other, item, ties, whole(value)))
     }
 
-    intercept = theirs.intercept.sub(ours.intercept).add_int(Int(@ties.favors(rival, item)))
+    intercept = theirs.intercept.sub(ours.intercept).add_int(Int(ties.favors(rival, item)))
     leads.push(search.Lead { intercept, slope: theirs.slope - ours.slope })
   }
 

@@ -183,13 +183,11 @@ pub proof fn crossings_are_changes_of_order(
 // The claims on suggestions and those on rank maps each have their own term for a position.
 proof fn whole_weights_agree(ranking: Ranking, item: Size, column: Size, weight: Int) {
   require item < ranking.items.size, column < ranking.criteria.size
-
-  spec whole = Ratio { top: weight, bottom: 1 }
-  claim ranking.position_at(item, column, whole)
+  claim ranking.position_at(item, column, whole(weight))
     == ranking.position_if(:weight(column), weight, item)
 
   prove every at in 0..ranking.items.size {
-    ranking.score_at(at, column, whole) == ranking.score_if(:weight(column), weight, at)
+    ranking.score_at(at, column, whole(weight)) == ranking.score_if(:weight(column), weight, at)
   }
 }
 

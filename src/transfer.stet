@@ -59,6 +59,19 @@ spec fn Ranking.becomes_by_transfer(self, changed: Ranking, pair: Pair, points: 
     }
 }
 
+// What an item's score would be if the taker had this weight, and the giver had the rest of their
+// sum. Like `score_at`, it's multiplied by the weight's bottom.
+spec fn Ranking.split_score(self, item: Int, pair: Pair, weight: Ratio) -> Int {
+  moved = weight.top - @exact_current(:weight(pair.taker)) * weight.bottom
+  @score_at(item, pair.taker, weight) - @exact_merit(item, pair.giver) * moved
+}
+
+spec fn Ranking.split_position(self, item: Int, pair: Pair, weight: Ratio) -> Int {
+  1 + range_list(0, @items.size).count(rival => {
+    beats(@ties, rival, @split_score(rival, pair, weight), item, @split_score(item, pair, weight))
+  })
+}
+
 fn Ranking.pair(self, giver: Str, taker: Str) -> Pair fails Problem {
   claim succeeds
     == (@criterion_index(giver) succeeds and @criterion_index(taker) succeeds and giver != taker)
@@ -80,4 +93,17 @@ fn Criterion.weight_limits(self) -> search.Interval? {
 
   (low, high) = try @allowed_weights.limits(least_weight)
   search.Interval { low, high }
+}
+
+// Returns each item's score as a function of the taker's weight, while the giver has the rest.
+fn Ranking.transfer_lines(self, pair: Pair) -> List<ScoreLine> {
+  proved require @is_pair(pair)
+  claim result.size == @items.size
+
+  (giver, taker) = (@criteria[pair.giver], @criteria[pair.taker])
+  List.filled_by(@items.size, item => {
+    attributes = @items[item].attributes
+    slope = taker.merit(attributes[pair.taker]) - giver.merit(attributes[pair.giver])
+    ScoreLine { intercept: @scores[item].sub(Integer.from_i128(slope * taker.weight)), slope }
+  })
 }

@@ -1,6 +1,7 @@
 // A slow, plain model of a ranking, for small numbers. It calls none of the package's functions.
 import whyrank {
-  Allowed, Better, Change, Criterion, Fraction, Item, Outcome, Ranking, Setting, Ties,
+  Allowed, Better, Change, Criterion, Fraction, Item, Outcome, Ranking, Setting, Ties, Transfer,
+  TransferOutcome, WeightChange,
 }
 
 // The numbers are small so that ties, and several crossings at one weight, are common.
@@ -200,4 +201,32 @@ pub fn Model.transferred(self, giver: Int, taker: Int, points: Int) -> Model? {
   }
 
   changed
+}
+
+// Tries every number of points that the giver has, from the fewest up.
+pub fn Model.find_transfer(
+  self,
+  item: Int,
+  wanted: Int,
+  giver: Int,
+  taker: Int,
+) -> TransferOutcome {
+  if @position(item) <= wanted { return :already_there }
+  if [giver, taker].any(column => @criteria[column].allowed_weights is :locked) { return :locked }
+
+  for points in 1..=@criteria[giver].weight {
+    changed = @transferred(giver, taker, points) else continue
+    position = changed.position(item)
+    if position > wanted { continue }
+
+    sides = [giver, taker].map(column => WeightChange {
+      criterion: @criteria[column].name,
+      from: @criteria[column].weight,
+      to: changed.criteria[column].weight,
+    })
+
+    return :transfer(Transfer { points, giver: sides[0], taker: sides[1], position })
+  }
+
+  :impossible
 }

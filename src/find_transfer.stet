@@ -1,0 +1,127 @@
+// The transfer of fewest points that lifts an item to a wanted position or better.
+part of whyrank
+
+pub type TransferOutcome =
+  | already_there  // The item has the wanted position or a better one.
+  | transfer(Transfer)
+  | locked      // One of the two weights is, or both are.
+  | impossible  // No allowed transfer works.
+
+// `position` is where the item would be, which may be better than was wanted.
+pub data Transfer { points: Int, giver: WeightChange, taker: WeightChange, position: Int }
+
+pub data WeightChange { criterion: Text, from: Int, to: Int }
+
+// Returns the fewest points that may go from the giver's weight to the taker's, and put the item at
+// the wanted position or better. To make the transfer, call `with_transfer`.
+pub fn Ranking.find_transfer(
+  self,
+  item: Str,
+  wanted: Int,
+  giver: Str,
+  taker: Str,
+) -> TransferOutcome fails Problem {
+  claim never panics except ["deep recursion"]
+  claim terminates
+  claim succeeds == (@item_index(item) returns _ and wanted >= 1 and @pair(giver, taker) returns _)
+  claim if succeeds {
+    @is_right_transfer(result, @item_index(item), wanted, @pair(giver, taker))
+  }
+
+  at = @item_index(item)
+  pair = @pair(giver, taker)
+  if wanted < 1 { fail :no_such_position(wanted) }
+  @transfer_outcome(at, wanted, pair)
+}
+
+fn Ranking.transfer_outcome(self, item: Size, wanted: Int, pair: Pair) -> TransferOutcome {
+  proved require item < @items.size and wanted >= 1 and @is_pair(pair)
+  claim @is_right_transfer(result, item, wanted, pair)
+
+  if @position_of(item) <= wanted { return :already_there }
+
+  (giver, taker) = (@criteria[pair.giver], @criteria[pair.taker])
+  giver_limits = giver.weight_limits() else return :locked
+  taker_limits = taker.weight_limits() else return :locked
+
+  fewest = max(1, max(giver.weight - giver_limits.high, taker_limits.low - taker.weight))
+  most = min(giver.weight - giver_limits.low, taker_limits.high - taker.weight)
+  if fewest > most { return :impossible }
+
+  // The search is over the taker's new weight.
+  weights = search.Interval { low: taker.weight + fewest, high: taker.weight + most }
+  leads = leads_over(@transfer_lines(pair), item, @ties)
+  found = search.nearest(leads, weights, taker.weight, wanted - 1) else return :impossible
+
+  points = found.value - taker.weight
+  :transfer(Transfer {
+    points,
+    giver: WeightChange { criterion: giver.name, from: giver.weight, to: giver.weight - points },
+    taker: WeightChange { criterion: taker.name, from: taker.weight, to: found.value },
+    position: found.ahead + 1,
+  })
+}
+
+spec fn Ranking.is_right_transfer(
+  self,
+  outcome: TransferOutcome,
+  item: Int,
+  wanted: Int,
+  pair: Pair,
+) -> Bool {
+  (outcome is :already_there) == (@exact_position(item) <= wanted) and match outcome {
+    :already_there => true
+    :locked => @is_either_locked(pair)
+    :impossible => not @is_either_locked(pair)
+      and every points: Int { not @transfer_works(pair, points, item, wanted) }
+    :transfer(transfer) => @has_both_sides(transfer, pair)
+      and @transfer_works(pair, transfer.points, item, wanted)
+      and transfer.position == @position_after_transfer(pair, transfer.points, item)
+      and every points: Int {
+        if @transfer_works(pair, points, item, wanted) { transfer.points <= points }
+      }
+  }
+}
+
+spec fn Ranking.is_either_locked(self, pair: Pair) -> Bool {
+  @is_locked(:weight(pair.giver)) or @is_locked(:weight(pair.taker))
+}
+
+spec fn Ranking.has_both_sides(self, transfer: Transfer, pair: Pair) -> Bool {
+  @is_pair(pair)
+    and transfer.giver.changes(@criteria[pair.giver], -transfer.points)
+    and transfer.taker.changes(@criteria[pair.taker], transfer.points)
+}
+
+spec fn WeightChange.changes(self, criterion: Criterion, points: Int) -> Bool {
+  @criterion == criterion.name and @from == criterion.weight and @to == @from + points
+}
+
+spec fn Ranking.transfer_works(self, pair: Pair, points: Int, item: Int, wanted: Int) -> Bool {
+  @allows_transfer(pair, points) and @position_after_transfer(pair, points, item) <= wanted
+}
+
+spec fn Ranking.position_after_transfer(self, pair: Pair, points: Int, item: Int) -> Int {
+  @split_position(item, pair, whole(@exact_current(:weight(pair.taker)) + points))
+}
+
+WeightChange is Shown {
+  fn text(self) -> Text { "{@criterion} ({@from} to {@to})" }
+}
+
+Transfer is Shown {
+  fn text(self) -> Text {
+    "move {@points} from {@giver} to {@taker}, to be number {@position}"
+  }
+}
+
+TransferOutcome is Shown {
+  fn text(self) -> Text {
+    match self {
+      :already_there => "no transfer is needed"
+      :transfer(transfer) => "{transfer}"
+      :locked => "locked"
+      :impossible => "no allowed transfer works"
+    }
+  }
+}
