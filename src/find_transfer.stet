@@ -12,6 +12,8 @@ pub data Transfer { points: Int, giver: WeightChange, taker: WeightChange, posit
 
 pub data WeightChange { criterion: Text, from: Int, to: Int }
 
+pub data TransferOption { giver: Text, taker: Text, outcome: TransferOutcome }
+
 // Returns the fewest points that may go from the giver's weight to the taker's, and put the item at
 // the wanted position or better. To make the transfer, call `with_transfer`.
 pub fn Ranking.find_transfer(
@@ -32,6 +34,39 @@ pub fn Ranking.find_transfer(
   pair = @pair(giver, taker)
   if wanted < 1 { fail :no_such_position(wanted) }
   @transfer_outcome(at, wanted, pair)
+}
+
+// Tries every giver and taker, both ways round. The transfers come first, from the fewest points to
+// the most, then the impossible, and then the locked. Equals go by the giver's place among the
+// criteria, and then the taker's.
+pub fn Ranking.transfers(self, item: Str, wanted: Int) -> List<TransferOption> fails Problem {
+  claim never panics except ["deep recursion"]
+  claim terminates
+  claim fails == (@item_index(item) fails _ or wanted < 1)
+
+  at = @item_index(item)
+  if wanted < 1 { fail :no_such_position(wanted) }
+
+  var options = List<TransferOption>()
+  for pair in all_pairs(@criteria.size) {
+    outcome = @transfer_outcome(at, wanted, pair)
+    (giver, taker) = (@criteria[pair.giver].name, @criteria[pair.taker].name)
+    options.push(TransferOption { giver, taker, outcome })
+  }
+
+  options.sort_by(option => option.outcome.effort())
+  options
+}
+
+// Returns the first outcome that `transfers` lists. With only one criterion there's none, so it's
+// `:impossible`, unless the item is already there.
+pub fn Ranking.smallest_transfer(self, item: Str, wanted: Int) -> TransferOutcome fails Problem {
+  claim never panics except ["deep recursion"]
+  claim terminates
+  claim fails == (@item_index(item) fails _ or wanted < 1)
+
+  if @position(item) <= wanted { return :already_there }
+  @transfers(item, wanted).first()?.outcome else :impossible
 }
 
 fn Ranking.transfer_outcome(self, item: Size, wanted: Int, pair: Pair) -> TransferOutcome {
@@ -60,6 +95,28 @@ fn Ranking.transfer_outcome(self, item: Size, wanted: Int, pair: Pair) -> Transf
     taker: WeightChange { criterion: taker.name, from: taker.weight, to: found.value },
     position: found.ahead + 1,
   })
+}
+
+// Returns every giver and taker, by the giver's place and then the taker's.
+fn all_pairs(criterion_count: Size) -> List<Pair> {
+  var pairs = List<Pair>()
+  for giver in 0..criterion_count {
+    for taker in 0..criterion_count {
+      if giver != taker { pairs.push(Pair { giver, taker }) }
+    }
+  }
+
+  pairs
+}
+
+// Orders outcomes from the most useful to the least.
+fn TransferOutcome.effort(self) -> (Int, Int) {
+  match self {
+    :already_there => (0, 0)
+    :transfer(transfer) => (1, transfer.points)
+    :impossible => (2, 0)
+    :locked => (3, 0)
+  }
 }
 
 spec fn Ranking.is_right_transfer(
@@ -123,5 +180,11 @@ TransferOutcome is Shown {
       :locked => "locked"
       :impossible => "no allowed transfer works"
     }
+  }
+}
+
+TransferOption is Shown {
+  fn text(self) -> Text {
+    if @outcome is :transfer(transfer) { "{transfer}" } else { "{@giver} to {@taker}: {@outcome}" }
   }
 }

@@ -1,5 +1,5 @@
 // Asking which transfer would lift an item.
-import whyrank { Ranking }
+import whyrank { Allowed, Criterion, Item, Ranking, TransferOption }
 import ./model { World }
 import ./samples { only_price_counts, plane, tender }
 
@@ -70,6 +70,111 @@ test "each answer is the one that trying every number of points finds" (world: W
         (from, to) = (model.criteria[giver].name, model.criteria[taker].name)
         expect ranking.find_transfer(item.name, wanted, from, to)
           == model.find_transfer(at, wanted, giver, taker)
+      }
+    }
+  }
+}
+
+fn list_for(ranking: Ranking, item: Str) -> List<Text> {
+  ranking.transfers(item, 1).map(option => "{option}")
+}
+
+test "transfers are listed from the fewest points, and the smallest is the first" {
+  expect list_for(tender(), "b") == [
+    "move 11 from price (50 to 39) to quality (30 to 41), to be number 1",
+    "move 13 from service (20 to 7) to quality (30 to 43), to be number 1",
+    "price to service: no allowed transfer works",
+    "quality to price: no allowed transfer works",
+    "quality to service: no allowed transfer works",
+    "service to price: no allowed transfer works",
+  ]
+
+  expect "{tender().smallest_transfer("b", 1)}"
+    == "move 11 from price (50 to 39) to quality (30 to 41), to be number 1"
+  expect "{tender(ties: :share_better).smallest_transfer("b", 1)}"
+    == "move 10 from price (50 to 40) to quality (30 to 40), to be number 1"
+}
+
+test "every answer for the winner is that it's already there" {
+  expect tender().transfers("a", 1).map(option => option.outcome is :already_there)
+    == List.filled(6, true)
+  expect list_for(tender(), "a")[0] == "price to quality: no transfer is needed"
+  expect tender().smallest_transfer("a", 1) is :already_there
+}
+
+test "adjustments still change one weight alone" {
+  expect tender()
+    .adjustments("b", 1)
+    .map(each => "{each}")
+    .has("raise the weight of quality from 30 to 49, to be number 1")
+}
+
+test "transfers of equal points go by the giver's place" {
+  from_price = "move 15 from price (50 to 35) to quality (30 to 45), to be number 1"
+  from_service = "move 15 from service (20 to 5) to quality (30 to 45), to be number 1"
+  expect list_for(tender(quality: :between(45, 60)), "b")[..2] == [from_price, from_service]
+  expect "{tender(:at_least(40), :between(45, 60)).smallest_transfer("b", 1)}" == from_service
+}
+
+test "the locked come last, so the smallest is locked only if they all are" {
+  expect list_for(tender(quality: :locked), "b") == [
+    "price to service: no allowed transfer works",
+    "service to price: no allowed transfer works",
+    "price to quality: locked",
+    "quality to price: locked",
+    "quality to service: locked",
+    "service to quality: locked",
+  ]
+
+  expect tender(quality: :locked).smallest_transfer("b", 1) is :impossible
+  expect tender(price: :locked, quality: :locked).smallest_transfer("b", 1) is :locked
+}
+
+test "the smallest transfer may take all of the only weight above 0" {
+  expect "{only_price_counts().smallest_transfer("a", 1)}"
+    == "move 2 from price (2 to 0) to quality (0 to 2), to be number 1"
+}
+
+test "with one criterion, even a locked one, there's no transfer to make" {
+  ranking = Ranking.new(
+    [Criterion { name: "x", weight: 5, allowed_weights: each(Allowed.free, Allowed.locked) }],
+    [Item { name: "a", attributes: [9] }, Item { name: "b", attributes: [1] }],
+  )
+
+  expect ranking.transfers("a", 1).is_empty() and ranking.transfers("b", 1).is_empty()
+  expect ranking.smallest_transfer("a", 1) is :already_there
+  expect ranking.smallest_transfer("b", 1) is :impossible
+  expect ranking.transfers("a", 0) fails :no_such_position(0)
+  expect ranking.transfers("z", 1) fails :unknown_item("z")
+  expect ranking.smallest_transfer("a", 0) fails :no_such_position(0)
+  expect ranking.smallest_transfer("z", 1) fails :unknown_item("z")
+}
+
+test "the list and the smallest are the model's, and each transfer works" (world: World) {
+  model = world.model()
+  ranking = model.ranking()
+  for at, item in model.items {
+    for wanted in 1..model.position(at) {
+      all = model.pairs().map(((giver, taker)) => TransferOption {
+        giver: model.criteria[giver].name,
+        taker: model.criteria[taker].name,
+        outcome: model.find_transfer(at, wanted, giver, taker),
+      })
+
+      // No weight in a World has more than 4 points to give.
+      helpful = [1, 2, 3, 4].flat_map(
+        points => all.filter(each => each.outcome is :transfer(found) and found.points == points)
+      )
+      expected = helpful
+        + all.filter(each => each.outcome is :impossible)
+        + all.filter(each => each.outcome is :locked)
+      expect ranking.transfers(item.name, wanted) == expected
+      expect ranking.smallest_transfer(item.name, wanted) == expected[0].outcome
+
+      for option in expected {
+        :transfer(found) = option.outcome else continue
+        changed = ranking.with_transfer(option.giver, option.taker, found.points)
+        expect changed.position(item.name) == found.position
       }
     }
   }
