@@ -2,6 +2,18 @@
 // shifts the position by -1, 0 or 1, and both the map and the true position add up those shifts.
 part of whyrank
 
+// What `Ranking.maps` says, for any lines.
+spec fn maps_lines(
+  map: [Stretch],
+  lines: [ScoreLine],
+  item: Int,
+  ties: Ties,
+  weight: Ratio,
+) -> Bool {
+  positions_at(map, weight)
+    == if weight.top >= 0 { [position_on(lines, item, ties, weight)] } else { [] }
+}
+
 // Whether the rival is ahead at weights just below 0.
 spec fn starts_ahead(lines: [ScoreLine], rival: Int, item: Int, ties: Ties) -> Bool {
   if not (0 <= rival < lines.size and 0 <= item < lines.size) { return false }
@@ -225,18 +237,15 @@ proof fn shift_is_true(lines: [ScoreLine], meeting: Meeting, item: Int, ties: Ti
 }
 
 proof fn meetings_give_position(
-  ranking: Ranking,
-  column: Int,
   lines: [ScoreLine],
   meetings: [Meeting],
   item: Int,
+  ties: Ties,
   weight: Ratio,
 ) {
-  require ranking.has_lines(lines, column), are_meetings_of(meetings, lines, item)
-
-  spec ties = ranking.ties
+  require are_meetings_of(meetings, lines, item)
   claim if weight.top >= 0 {
-    ranking.position_at(item, column, weight)
+    position_on(lines, item, ties, weight)
       == starting_position(lines, item, ties) + shifts(meetings, item, ties, weight)
   }
 
@@ -253,23 +262,13 @@ proof fn meetings_give_position(
     }
 
     prove amounts.sum() == shifts(meetings, item, ties, weight)
-    true_shifts_add_up(ranking, column, lines, item, weight)
+    true_shifts_add_up(lines, item, ties, weight)
   }
 }
 
-proof fn true_shifts_add_up(
-  ranking: Ranking,
-  column: Int,
-  lines: [ScoreLine],
-  item: Int,
-  weight: Ratio,
-) {
-  require ranking.has_lines(lines, column), 0 <= item < lines.size
-  claim ranking.position_at(item, column, weight)
-    == starting_position(lines, item, ranking.ties)
-      + range_list(0, lines.size).sum(rival => true_shift(lines, rival, item, ranking.ties, weight))
-
-  prove every at, line in lines { line.at(weight) == ranking.score_at(at, column, weight) } by {
-    line_gives_score(ranking, column, lines, at, weight)
-  }
+proof fn true_shifts_add_up(lines: [ScoreLine], item: Int, ties: Ties, weight: Ratio) {
+  require 0 <= item < lines.size
+  claim position_on(lines, item, ties, weight)
+    == starting_position(lines, item, ties)
+      + range_list(0, lines.size).sum(rival => true_shift(lines, rival, item, ties, weight))
 }

@@ -87,6 +87,17 @@ proof fn line_gives_score(
   claim lines[item].at(weight) == ranking.score_at(item, column, weight)
 }
 
+proof fn lines_give_position(ranking: Ranking, column: Int, lines: [ScoreLine], item: Int) {
+  require ranking.has_lines(lines, column), 0 <= item < lines.size
+  claim every weight: Ratio {
+    position_on(lines, item, ranking.ties, weight) == ranking.position_at(item, column, weight)
+  } by {
+    prove every at, line in lines { line.at(weight) == ranking.score_at(at, column, weight) } by {
+      line_gives_score(ranking, column, lines, at, weight)
+    }
+  }
+}
+
 proof fn names_keep_crossings(
   ranking: Ranking,
   column: Int,

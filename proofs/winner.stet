@@ -11,29 +11,33 @@ proof fn only_the_best_can_win(ranking: Ranking, best: Int) {
   }
 }
 
+spec fn wins_on(lines: [ScoreLine], item: Int, ties: Ties, weight: Ratio) -> Bool {
+  weight.top >= 0 and position_on(lines, item, ties, weight) == 1
+}
+
 proof fn a_stretch_has_the_position(
-  ranking: Ranking,
   map: [Stretch],
+  lines: [ScoreLine],
   item: Int,
-  column: Int,
+  ties: Ties,
   weight: Ratio,
 ) {
-  require ranking.maps(map, item, column, weight)
+  require maps_lines(map, lines, item, ties, weight)
   claim (weight.top >= 0) == any stretch in map { stretch.weights.covers(weight) }
   claim every stretch in map {
-    if stretch.weights.covers(weight) {
-      stretch.position == ranking.position_at(item, column, weight)
-    }
+    if stretch.weights.covers(weight) { stretch.position == position_on(lines, item, ties, weight) }
   }
 }
 
-proof fn the_winner_has_a_stretch(ranking: Ranking, map: [Stretch], item: Int, column: Int) {
-  require 0 <= item < ranking.items.size, 0 <= column < ranking.criteria.size
-  require every weight: Ratio { ranking.maps(map, item, column, weight) }
-  claim any stretch in map { stretch.position == ranking.exact_position(item) }
-
-  current = Ratio { top: ranking.criteria[column].weight, bottom: 1 }
-  prove ranking.position_at(item, column, current) == ranking.exact_position(item)
+proof fn the_winner_has_a_stretch(map: [Stretch], lines: [ScoreLine], item: Int, ties: Ties) {
+  require every weight: Ratio { maps_lines(map, lines, item, ties, weight) }
+  claim every weight: Ratio {
+    if wins_on(lines, item, ties, weight) {
+      any stretch in map { stretch.position == 1 }
+    }
+  } by {
+    a_stretch_has_the_position(map, lines, item, ties, weight)
+  }
 }
 
 // Returns a weight that's between two others, or equal to them if they're equal.
@@ -41,13 +45,13 @@ spec fn mediant(low: Ratio, high: Ratio) -> Ratio {
   Ratio { top: low.top + high.top, bottom: low.bottom + high.bottom }
 }
 
-// An item that's at least as good on a criterion stays level or ahead as its weight rises.
-proof fn a_lead_lasts(ranking: Ranking, a: Int, b: Int, column: Int, low: Ratio, high: Ratio) {
+// A lead is `start` at weight 0, and grows at a rate. If it doesn't shrink, an item that's level or
+// ahead stays so as the weight rises.
+proof fn a_lead_lasts(start: Int, rate: Int, low: Ratio, high: Ratio) {
   require not high.is_below(low)
 
-  spec rate = ranking.exact_merit(a, column) - ranking.exact_merit(b, column)
-  spec early = ranking.score_at(a, column, low) - ranking.score_at(b, column, low)
-  spec late = ranking.score_at(a, column, high) - ranking.score_at(b, column, high)
+  spec early = start * low.bottom + rate * low.top
+  spec late = start * high.bottom + rate * high.top
   claim if rate >= 0 and early >= 0 { late >= min(early, 1) }
 
   if rate >= 0 {
@@ -58,24 +62,24 @@ proof fn a_lead_lasts(ranking: Ranking, a: Int, b: Int, column: Int, low: Ratio,
 }
 
 proof fn wins_in_between(
-  ranking: Ranking,
+  lines: [ScoreLine],
   item: Int,
-  column: Int,
+  ties: Ties,
   low: Ratio,
   middle: Ratio,
   high: Ratio,
 ) {
-  require not middle.is_below(low), not high.is_below(middle)
-  require ranking.wins_at(item, column, low), ranking.wins_at(item, column, high)
-  claim ranking.position_at(item, column, middle) == 1
+  require 0 <= item < lines.size, not middle.is_below(low), not high.is_below(middle)
+  require wins_on(lines, item, ties, low), wins_on(lines, item, ties, high)
+  claim position_on(lines, item, ties, middle) == 1
 
-  prove every rival in 0..ranking.items.size {
-    not ranking.outranks_at(rival, item, column, middle)
-  } by {
-    prove not ranking.outranks_at(rival, item, column, low)
-    prove not ranking.outranks_at(rival, item, column, high)
-    a_lead_lasts(ranking, item, rival, column, low, middle)
-    a_lead_lasts(ranking, rival, item, column, middle, high)
+  prove every rival in 0..lines.size { not outranks_on(lines, rival, item, ties, middle) } by {
+    prove not outranks_on(lines, rival, item, ties, low)
+    prove not outranks_on(lines, rival, item, ties, high)
+    start = lines[item].intercept.value() - lines[rival].intercept.value()
+    rate = lines[item].slope - lines[rival].slope
+    a_lead_lasts(start, rate, low, middle)
+    a_lead_lasts(-start, -rate, middle, high)
   }
 }
 
@@ -101,20 +105,21 @@ proof fn the_sample_comes_first(stretch: Stretch, next: Stretch, later: Ratio) {
 // If the item won again in a later stretch, it would also win in the one just after `held`, but
 // neighbors have different positions.
 proof fn first_place_is_not_regained(
-  ranking: Ranking,
   map: [Stretch],
+  lines: [ScoreLine],
   item: Int,
-  column: Int,
+  ties: Ties,
   held: Int,
   weight: Ratio,
 ) {
-  require is_tidy(map), every other: Ratio { ranking.maps(map, item, column, other) }
+  require 0 <= item < lines.size
+  require is_tidy(map), every other: Ratio { maps_lines(map, lines, item, ties, other) }
   require 0 <= held < map.size,
     map[held].position == 1,
     every at in 0..held { map[at].position != 1 }
-  claim map[held].weights.covers(weight) == ranking.wins_at(item, column, weight)
+  claim map[held].weights.covers(weight) == wins_on(lines, item, ties, weight)
 
-  a_stretch_has_the_position(ranking, map, item, column, weight)
+  a_stretch_has_the_position(map, lines, item, ties, weight)
   if map.find_where(stretch => stretch.weights.covers(weight)) is some(at)
       and at > held
       and map[at].position == 1 {
@@ -125,8 +130,8 @@ proof fn first_place_is_not_regained(
     the_sample_comes_first(map[held + 1], map[held + 2], weight)
     the_sample_comes_first(map[held], map[held + 1], middle)
 
-    a_stretch_has_the_position(ranking, map, item, column, low)
-    a_stretch_has_the_position(ranking, map, item, column, middle)
-    wins_in_between(ranking, item, column, low, middle, weight)
+    a_stretch_has_the_position(map, lines, item, ties, low)
+    a_stretch_has_the_position(map, lines, item, ties, middle)
+    wins_in_between(lines, item, ties, low, middle, weight)
   }
 }

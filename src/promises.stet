@@ -175,8 +175,10 @@ pub proof fn crossings_are_changes_of_order(
   }
 
   if ranking.criterion_index(criterion) returns column {
-    a_lead_lasts(ranking, item, rival, column, Ratio { top: 0, bottom: 1 }, low)
-    a_lead_lasts(ranking, rival, item, column, low, high)
+    start = ranking.score_at(item, column, whole(0)) - ranking.score_at(rival, column, whole(0))
+    rate = ranking.exact_merit(item, column) - ranking.exact_merit(rival, column)
+    a_lead_lasts(start, rate, whole(0), low)
+    a_lead_lasts(-start, -rate, low, high)
   }
 }
 

@@ -24,7 +24,11 @@ pub fn Ranking.rank_map(self, item: Str, criterion: Str) -> List<Stretch> fails 
     }
   }
 
-  @map_of(@item_index(item), @criterion_index(criterion))
+  at = @item_index(item)
+  column = @criterion_index(criterion)
+  lines = @weight_lines(column)
+  proof lines_give_position(self, column, lines, at)
+  map_of(lines, at, @ties)
 }
 
 // Returns the item that has position 1, and all the values of the criterion's weight at which it
@@ -45,21 +49,11 @@ pub fn Ranking.winner_range(self, criterion: Str) -> WinnerRange? fails Problem 
   }
 
   column = @criterion_index(criterion)
-  best = try @best_first().first()
-  proof only_the_best_can_win(self, best)
-  if @position_of(best) != 1 { return none }
-
-  // Each rival is ahead on just one side of its crossing, so there's only one such stretch.
-  map = @map_of(best, column)
-  proof the_winner_has_a_stretch(self, map, best, column)
-  held = map.find_where(stretch => stretch.position == 1) else panic("the winner is never first")
-  prove every weight: Ratio {
-    map[held].weights.covers(weight) == @wins_at(best, column, weight)
-  } by {
-    first_place_is_not_regained(self, map, best, column, held, weight)
-  }
-
-  WinnerRange { winner: @items[best].name, weights: map[held].weights }
+  winner = try @winner()
+  lines = @weight_lines(column)
+  proof lines_give_position(self, column, lines, winner)
+  prove wins_on(lines, winner, @ties, whole(@criteria[column].weight))
+  WinnerRange { winner: @items[winner].name, weights: first_place(lines, winner, @ties) }
 }
 
 pub fn Span.has(self, weight: Fraction) -> Bool {
@@ -133,16 +127,45 @@ spec fn Stretch.leads_to(self, next: Stretch) -> Bool {
     and end.is_included != start.is_included
 }
 
-fn Ranking.map_of(self, item: Size, column: Size) -> List<Stretch> {
-  proved require item < @items.size and column < @criteria.size
-  claim is_tidy(result) and every weight: Ratio { @maps(result, item, column, weight) }
+fn Ranking.winner(self) -> Size? {
+  claim if result is some(winner) {
+    winner < @items.size and @is_winner(winner)
+  } else {
+    every item in 0..@items.size { @exact_position(item) != 1 }
+  }
 
-  lines = @weight_lines(column)
+  best = try @best_first().first()
+  proof only_the_best_can_win(self, best)
+  if @position_of(best) == 1 { best } else { none }
+}
+
+// Returns all the weights at which the item has position 1, as the scores follow these lines.
+fn first_place(lines: [ScoreLine], item: Size, ties: Ties) -> Span {
+  proved require item < lines.size and any weight: Ratio { wins_on(lines, item, ties, weight) }
+  claim every weight: Ratio { result.covers(weight) == wins_on(lines, item, ties, weight) }
+
+  // Each rival is ahead on just one side of its crossing, so there's only one such stretch.
+  map = map_of(lines, item, ties)
+  proof the_winner_has_a_stretch(map, lines, item, ties)
+  held = map.find_where(stretch => stretch.position == 1) else panic("the winner is never first")
+  prove every weight: Ratio {
+    map[held].weights.covers(weight) == wins_on(lines, item, ties, weight)
+  } by {
+    first_place_is_not_regained(map, lines, item, ties, held, weight)
+  }
+
+  map[held].weights
+}
+
+fn map_of(lines: [ScoreLine], item: Size, ties: Ties) -> List<Stretch> {
+  proved require item < lines.size
+  claim is_tidy(result) and every weight: Ratio { maps_lines(result, lines, item, ties, weight) }
+
   meetings = meetings_with(lines, item)
-  proof the_passed_start_ahead(lines, meetings, item, @ties)
-  map = stretches(meetings, item, @ties, position_just_below_zero(lines, item, @ties))
-  prove every weight: Ratio { @maps(map, item, column, weight) } by {
-    meetings_give_position(self, column, lines, meetings, item, weight)
+  proof the_passed_start_ahead(lines, meetings, item, ties)
+  map = stretches(meetings, item, ties, position_just_below_zero(lines, item, ties))
+  prove every weight: Ratio { maps_lines(map, lines, item, ties, weight) } by {
+    meetings_give_position(lines, meetings, item, ties, weight)
   }
 
   map
