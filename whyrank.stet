@@ -12,7 +12,7 @@ pub module
 must only panic explicitly
 
 part src/explain, src/sweep, src/rank_map, src/settings, src/adjust, src/promises
-part src/transfer, src/find_transfer
+part src/transfer, src/find_transfer, src/transfer_map
 part proofs/standings, proofs/sweep, proofs/stretches, proofs/rank_map, proofs/winner
 
 import big { Integer }
