@@ -4,7 +4,7 @@
 import big { Integer }
 import random
 import whyrank { Better, Bound, Criterion, Fraction, Item, Span, Ties }
-import ./model { Model }
+import ./model { Model, World }
 
 // The bottom is positive. It needn't be in lowest terms.
 data Ratio { top: Integer, bottom: Integer }
@@ -33,13 +33,31 @@ fn Ratio.with_neighbors(self) -> List<Ratio> {
     .filter(weight => not weight.top.negative)
 }
 
-// Returns every item's score when one criterion has this weight, multiplied by the weight's bottom.
-fn scores_at(model: Model, column: Int, weight: Ratio) -> List<Integer> {
+// The weight that varies. If it has a giver, that has the rest of their sum.
+data Axis { column: Int, giver: Int? = none }
+
+// Returns each criterion's weight when the one that varies has this, multiplied by its bottom.
+fn factors_at(model: Model, axis: Axis, weight: Ratio) -> List<Integer> {
+  var factors = model.criteria.map(criterion => weight.bottom.mul_int(criterion.weight))
+  if axis.giver is some(giver) {
+    factors[giver] = factors[giver].add(factors[axis.column]).sub(weight.top)
+  }
+
+  factors[axis.column] = weight.top
+  factors
+}
+
+fn is_in_range(model: Model, axis: Axis, weight: Ratio) -> Bool {
+  factors_at(model, axis, weight).all(factor => not factor.negative)
+}
+
+// Returns every item's score at this weight, multiplied by the weight's bottom.
+fn scores_at(model: Model, axis: Axis, weight: Ratio) -> List<Integer> {
+  factors = factors_at(model, axis, weight)
   model.items.map(item => {
     var total = Integer.from_int(0)
     for at, criterion in model.criteria {
-      factor = if at == column { weight.top } else { weight.bottom.mul_int(criterion.weight) }
-      points = factor.mul_int(item.attributes[at])
+      points = factors[at].mul_int(item.attributes[at])
       total = if criterion.better is :higher { total.add(points) } else { total.sub(points) }
     }
 
@@ -47,12 +65,12 @@ fn scores_at(model: Model, column: Int, weight: Ratio) -> List<Integer> {
   })
 }
 
-fn position_at(model: Model, column: Int, weight: Ratio, item: Int) -> Int {
-  position_among(scores_at(model, column, weight), model.ties, item)
+fn position_at(model: Model, axis: Axis, weight: Ratio, item: Int) -> Int {
+  position_among(scores_at(model, axis, weight), model.ties, item)
 }
 
-fn positions_at(model: Model, column: Int, weight: Ratio) -> List<Int> {
-  scores = scores_at(model, column, weight)
+fn positions_at(model: Model, axis: Axis, weight: Ratio) -> List<Int> {
+  scores = scores_at(model, axis, weight)
   List.filled_by(scores.size, item => position_among(scores, model.ties, item))
 }
 
@@ -66,8 +84,8 @@ fn position_among(scores: [Integer], ties: Ties, item: Int) -> Int {
 
 // Returns the weights at which the item ties with a rival, or a span ends, and those beside them.
 // Between those, neither the true position nor the one that was reported can change.
-fn weights_to_try(model: Model, column: Int, item: Int, spans: [Span]) -> List<Ratio> {
-  (at_zero, at_one) = (scores_at(model, column, whole(0)), scores_at(model, column, whole(1)))
+fn weights_to_try(model: Model, axis: Axis, item: Int, spans: [Span]) -> List<Ratio> {
+  (at_zero, at_one) = (scores_at(model, axis, whole(0)), scores_at(model, axis, whole(1)))
   var edges: List<Ratio> = [whole(0), beyond_every_crossing()]
   for rival in 0..model.items.size {
     gap = at_zero[item].sub(at_zero[rival])
@@ -104,12 +122,23 @@ fn covers(span: Span, weight: Ratio) -> Bool {
   is_covered
 }
 
-fn check_rank_map(model: Model, column: Int, item: Int) {
-  map = model.ranking().rank_map(model.items[item].name, model.criteria[column].name)
+fn check_rank_map(model: Model, axis: Axis, item: Int) {
+  (name, criterion) = (model.items[item].name, model.criteria[axis.column].name)
+  map = if axis.giver is some(giver) {
+    model.ranking().transfer_rank_map(name, model.criteria[giver].name, criterion)
+  } else {
+    model.ranking().rank_map(name, criterion)
+  }
+
   var reached = Set<Int>()
-  for weight in weights_to_try(model, column, item, map.map(stretch => stretch.weights)) {
+  for weight in weights_to_try(model, axis, item, map.map(stretch => stretch.weights)) {
     found = List.filled_by(map.size, at => at).filter(at => covers(map[at].weights, weight))
-    expect found.map(at => map[at].position) == [position_at(model, column, weight, item)]
+    if is_in_range(model, axis, weight) {
+      expect found.map(at => map[at].position) == [position_at(model, axis, weight, item)]
+    } else {
+      expect found.is_empty()
+    }
+
     reached.extend(found)
   }
 
@@ -117,15 +146,21 @@ fn check_rank_map(model: Model, column: Int, item: Int) {
   for at in 1..map.size { expect map[at - 1].position != map[at].position }
 }
 
-fn check_winner_range(model: Model, column: Int) {
-  criterion = model.criteria[column]
-  positions = positions_at(model, column, whole(criterion.weight))
-  answer = model.ranking().winner_range(criterion.name)
+fn check_winner_range(model: Model, axis: Axis) {
+  criterion = model.criteria[axis.column]
+  positions = positions_at(model, axis, whole(criterion.weight))
+  answer = if axis.giver is some(giver) {
+    model.ranking().transfer_winner_range(model.criteria[giver].name, criterion.name)
+  } else {
+    model.ranking().winner_range(criterion.name)
+  }
+
   expect answer?.winner == positions.find(1).map(at => model.items[at].name)
 
   if answer is some(range) and positions.find(1) is some(winner) {
-    for weight in weights_to_try(model, column, winner, [range.weights]) {
-      expect covers(range.weights, weight) == (position_at(model, column, weight, winner) == 1)
+    for weight in weights_to_try(model, axis, winner, [range.weights]) {
+      does_win = position_at(model, axis, weight, winner) == 1
+      expect covers(range.weights, weight) == (is_in_range(model, axis, weight) and does_win)
     }
   }
 }
@@ -137,8 +172,8 @@ fn check_crossings(model: Model, column: Int) {
     expect ratio_of(crossings[at - 1].weight).compare(ratio_of(crossings[at].weight)) <= 0
   }
 
-  start = positions_at(model, column, whole(0))
-  end = positions_at(model, column, beyond_every_crossing())
+  start = positions_at(model, Axis { column }, whole(0))
+  end = positions_at(model, Axis { column }, beyond_every_crossing())
   for a, rising in model.items {
     own = crossings.filter(each => each.rising == rising.name or each.falling == rising.name)
     expect ranking.crossings_of(rising.name, criterion) == own
@@ -147,7 +182,7 @@ fn check_crossings(model: Model, column: Int) {
       expect found.size == Int(start[a] >= start[b] and end[a] < end[b])
       for crossing in found {
         pair = Model { criteria: model.criteria, items: [rising, falling], ties: model.ties }
-        scores = scores_at(pair, column, ratio_of(crossing.weight))
+        scores = scores_at(pair, Axis { column }, ratio_of(crossing.weight))
         expect scores[0] == scores[1]
       }
     }
@@ -200,16 +235,40 @@ test "rank maps are right at every weight, on numbers that span the Ints" (
   pick: u8,
 ) {
   for item in 0..world.rows.size {
-    check_rank_map(world.model(), pick % world.columns.size, item)
+    check_rank_map(world.model(), Axis { column: pick % world.columns.size }, item)
   }
 }
 
 test "winners' ranges are right at every weight, on numbers that span the Ints" (world: WideWorld) {
-  for column in 0..world.columns.size { check_winner_range(world.model(), column) }
+  for column in 0..world.columns.size { check_winner_range(world.model(), Axis { column }) }
 }
 
 test "crossings are right on numbers that span the Ints" (world: WideWorld) {
   for column in 0..world.columns.size { check_crossings(world.model(), column) }
+}
+
+fn check_giver_and_taker(model: Model, pick: Int) {
+  pairs = model.pairs()
+  if pairs.is_empty() { return }
+
+  (giver, taker) = pairs[pick % pairs.size]
+  axis = Axis { column: taker, giver }
+  check_winner_range(model, axis)
+  for item in 0..model.items.size { check_rank_map(model, axis, item) }
+}
+
+test "a giver and taker's maps and range are right on numbers that span the Ints" (
+  world: WideWorld,
+  pick: u8,
+) {
+  check_giver_and_taker(world.model(), pick)
+}
+
+test "a giver and taker's maps and range are right on small numbers, which often tie" (
+  world: World,
+  pick: u8,
+) {
+  check_giver_and_taker(world.model(), pick)
 }
 
 // std sorts more than 20 items in another way. With a narrow spread, many crossings share a weight.
@@ -233,8 +292,8 @@ test "all three are right on a long list" {
 
   model = Model { criteria, items, ties }
   check_crossings(model, 0)
-  check_winner_range(model, 0)
-  for item in [0, 30, 59] { check_rank_map(model, 0, item) }
+  check_winner_range(model, Axis { column: 0 })
+  for item in [0, 30, 59] { check_rank_map(model, Axis { column: 0 }, item) }
 }
 
 test "first place can hold between two weights that round to the same float" {
@@ -248,5 +307,5 @@ test "first place can hold between two weights that round to the same float" {
 
   model = Model { criteria, items, ties: each(Ties.all) }
   expect model.ranking().rank_map("b", "x").map(stretch => stretch.position) == [2, 1, 2]
-  for item in 0..3 { check_rank_map(model, 0, item) }
+  for item in 0..3 { check_rank_map(model, Axis { column: 0 }, item) }
 }
