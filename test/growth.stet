@@ -29,6 +29,12 @@ type Call =
   | adjustments
   | smallest_change
   | with_value
+  | with_transfer
+  | find_transfer
+  | transfers
+  | smallest_transfer
+  | transfer_rank_map
+  | transfer_winner_range
 
 // Each item locks every other attribute.
 fn Shape.ranking(self, size: Size) -> Ranking {
@@ -49,6 +55,8 @@ fn Shape.ranking(self, size: Size) -> Ranking {
 }
 
 fn Call.make(self, ranking: Ranking, item: Str) {
+  // The last criterion has points to give, in every shape.
+  giver = ranking.criteria[ranking.criteria.size - 1].name
   match self {
     :new => _ = Ranking.new(ranking.criteria, ranking.items)
     :position => _ = ranking.position(item)
@@ -63,6 +71,12 @@ fn Call.make(self, ranking: Ranking, item: Str) {
     :adjustments => _ = ranking.adjustments(item, 1)
     :smallest_change => _ = ranking.smallest_change(item, 1)
     :with_value => _ = ranking.with_value(:weight("c0"), 1)
+    :with_transfer => _ = ranking.with_transfer(giver, "c0", 1)
+    :find_transfer => _ = ranking.find_transfer(item, 1, giver, "c0")
+    :transfers => _ = ranking.transfers(item, 1)
+    :smallest_transfer => _ = ranking.smallest_transfer(item, 1)
+    :transfer_rank_map => _ = ranking.transfer_rank_map(item, giver, "c0")
+    :transfer_winner_range => _ = ranking.transfer_winner_range(giver, "c0")
   }
 }
 
@@ -91,6 +105,9 @@ fn main() -> u8 {
     for call in Call.all {
       // There may be a crossing for each pair of items.
       if call is :crossings and shape is :many_items { continue }
+
+      // These try each pair of criteria.
+      if call is :transfers | :smallest_transfer and shape is not :many_items { continue }
       if not call.keeps_pace(small, large) { too_slow.push("{call.name} with {shape.name}") }
     }
   }

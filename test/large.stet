@@ -70,6 +70,25 @@ fn check_range(ranking: Ranking, range: whyrank.WinnerRange) {
   }
 }
 
+fn check_transfer(ranking: Ranking, item: Str, wanted: Int, transfer: whyrank.Transfer) {
+  (giver, taker) = (transfer.giver.criterion, transfer.taker.criterion)
+  outcome = timed("find_transfer", () => ranking.find_transfer(item, wanted, giver, taker))
+  ensure(outcome == :transfer(transfer), "the transfer for one giver and taker")
+
+  changed = timed("with_transfer", () => ranking.with_transfer(giver, taker, transfer.points))
+  position = changed.position(item)
+  ensure(position == transfer.position and position <= wanted, "{transfer}")
+  one_less = ranking.with_transfer(giver, taker, transfer.points - 1)
+  ensure(one_less.position(item) > wanted, "less than {transfer}")
+
+  weight = Fraction(transfer.taker.to)
+  map = timed("transfer_rank_map", () => ranking.transfer_rank_map(item, giver, taker))
+  ensure(map.first_where(each => each.weights.has(weight))?.position == position, "the pair's map")
+  range = timed("transfer_winner_range", () => ranking.transfer_winner_range(giver, taker))
+    else panic("there's no winner")
+  ensure(range.weights.has(weight) == (changed.position(range.winner) == 1), "the pair's range")
+}
+
 fn main() {
   item_count =
     Size.of((Env.args().first()?.to_int()) else 50_000) else panic("a count can't be negative")
@@ -100,6 +119,10 @@ fn main() {
   for adjustment in adjustments {
     if adjustment.outcome is :change(change) { check_change(ranking, item, wanted, change) }
   }
+
+  :transfer(transfer) = timed("smallest_transfer", () => ranking.smallest_transfer(item, wanted))
+    else panic("no transfer works")
+  check_transfer(ranking, item, wanted, transfer)
 
   few = random_ranking(items_to_cross)
   crossings = timed("crossings", () => few.crossings("c0"))
