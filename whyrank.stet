@@ -14,6 +14,7 @@ must only panic explicitly
 part src/explain, src/sweep, src/rank_map, src/settings, src/adjust, src/promises
 part src/transfer, src/find_transfer, src/transfer_map
 part proofs/standings, proofs/sweep, proofs/stretches, proofs/rank_map, proofs/winner
+part proofs/transfer
 
 import big { Integer }
 import ./src/fraction

@@ -125,7 +125,9 @@ fn Ranking.outcome(self, item: Size, wanted: Int, slot: Slot, limits: (Int, Int)
   if low > high { return :impossible }
 
   from = @current(slot)
-  leads = leads_over(@score_lines(slot), item, @ties)
+  lines = @score_lines(slot)
+  proof lines_give_position_if(self, slot, lines, item)
+  leads = leads_over(lines, item, @ties)
   found =
     search.nearest(leads, search.Interval { low, high }, from, wanted - 1) else return :impossible
 
@@ -213,6 +215,20 @@ spec fn Ranking.is_right(self, outcome: Outcome, item: Int, wanted: Int, slot: S
 
 spec fn Ranking.works(self, slot: Slot, value: Int, item: Int, wanted: Int) -> Bool {
   @allows(slot, value) and @position_if(slot, value, item) <= wanted
+}
+
+proof fn lines_give_position_if(ranking: Ranking, slot: Slot, lines: [ScoreLine], item: Int) {
+  require 0 <= item < lines.size, lines.size == ranking.items.size
+  require every at, line in lines {
+    line.slope == ranking.exact_slope(slot, at)
+      and line.intercept.value() == ranking.score_if(slot, 0, at)
+  }
+
+  claim every value: Int {
+    position_on(lines, item, ranking.ties, whole(value)) == ranking.position_if(slot, value, item)
+  } by {
+    prove every at, line in lines { line.at(whole(value)) == ranking.score_if(slot, value, at) }
+  }
 }
 
 // Returns each item's lead over this one, as their scores follow these lines. Scores are whole

@@ -43,6 +43,22 @@ pub fn Ranking.transfers(self, item: Str, wanted: Int) -> List<TransferOption> f
   claim never panics except ["deep recursion"]
   claim terminates
   claim fails == (@item_index(item) fails _ or wanted < 1)
+  claim if succeeds { result.size == @criteria.size * (@criteria.size - 1) }
+  claim if succeeds {
+    every option in result { @is_right_option(option, @item_index(item), wanted) }
+  }
+
+  claim if succeeds {
+    every pair: Pair {
+      if @is_pair(pair) {
+        any option in result { @is_option_for(option, pair) }
+      }
+    }
+  }
+
+  claim if succeeds {
+    every option in result { result[0].outcome.effort() <= option.outcome.effort() }
+  }
 
   at = @item_index(item)
   if wanted < 1 { fail :no_such_position(wanted) }
@@ -64,6 +80,31 @@ pub fn Ranking.smallest_transfer(self, item: Str, wanted: Int) -> TransferOutcom
   claim never panics except ["deep recursion"]
   claim terminates
   claim fails == (@item_index(item) fails _ or wanted < 1)
+  claim if succeeds {
+    (result is :already_there) == (@exact_position(@item_index(item)) <= wanted)
+  }
+
+  claim if succeeds and result is not :already_there {
+    (result is :locked)
+      == (@criteria.size > 1 and every pair: Pair {
+        if @is_pair(pair) { @is_either_locked(pair) }
+      })
+  }
+
+  claim if succeeds and result is :transfer(transfer) {
+    @pair(transfer.giver.criterion, transfer.taker.criterion) returns pair
+      and @is_right_transfer(result, @item_index(item), wanted, pair)
+  }
+
+  claim if succeeds and result is not :already_there {
+    every pair: Pair {
+      every points: Int {
+        if @transfer_works(pair, points, @item_index(item), wanted) {
+          result is :transfer(transfer) and transfer.points <= points
+        }
+      }
+    }
+  }
 
   if @position(item) <= wanted { return :already_there }
   @transfers(item, wanted).first()?.outcome else :impossible
@@ -85,7 +126,9 @@ fn Ranking.transfer_outcome(self, item: Size, wanted: Int, pair: Pair) -> Transf
 
   // The search is over the taker's new weight.
   weights = search.Interval { low: taker.weight + fewest, high: taker.weight + most }
-  leads = leads_over(@transfer_lines(pair), item, @ties)
+  lines = @transfer_lines(pair)
+  proof lines_give_split_position(self, pair, lines, item)
+  leads = leads_over(lines, item, @ties)
   found = search.nearest(leads, weights, taker.weight, wanted - 1) else return :impossible
 
   points = found.value - taker.weight
@@ -99,9 +142,23 @@ fn Ranking.transfer_outcome(self, item: Size, wanted: Int, pair: Pair) -> Transf
 
 // Returns every giver and taker, by the giver's place and then the taker's.
 fn all_pairs(criterion_count: Size) -> List<Pair> {
+  claim result.size == criterion_count * (criterion_count - 1)
+  claim every pair: Pair {
+    result.has(pair)
+      == (pair.giver < criterion_count
+        and pair.taker < criterion_count
+        and pair.giver != pair.taker)
+  }
+
   var pairs = List<Pair>()
   for giver in 0..criterion_count {
     for taker in 0..criterion_count {
+      invariant pairs.size == giver * (criterion_count - 1) + taker - Int(giver < taker)
+      invariant every pair: Pair {
+        is_done = pair.giver < giver or (pair.giver == giver and pair.taker < taker)
+        pairs.has(pair) == (is_done and pair.taker < criterion_count and pair.giver != pair.taker)
+      }
+
       if giver != taker { pairs.push(Pair { giver, taker }) }
     }
   }
@@ -117,6 +174,15 @@ fn TransferOutcome.effort(self) -> (Int, Int) {
     :impossible => (2, 0)
     :locked => (3, 0)
   }
+}
+
+spec fn Ranking.is_option_for(self, option: TransferOption, pair: Pair) -> Bool {
+  @pair(option.giver, option.taker) returns found and found == pair
+}
+
+spec fn Ranking.is_right_option(self, option: TransferOption, item: Int, wanted: Int) -> Bool {
+  @pair(option.giver, option.taker) returns pair
+    and @is_right_transfer(option.outcome, item, wanted, pair)
 }
 
 spec fn Ranking.is_right_transfer(

@@ -98,7 +98,13 @@ fn Criterion.weight_limits(self) -> search.Interval? {
 // Returns each item's score as a function of the taker's weight, while the giver has the rest.
 fn Ranking.transfer_lines(self, pair: Pair) -> List<ScoreLine> {
   proved require @is_pair(pair)
-  claim result.size == @items.size
+  claim @has_transfer_lines(result, pair)
+
+  prove every item in @items {
+    -(1 << 189) < exact_score(@criteria, item.attributes) < 1 << 189
+  } by {
+    score_is_bounded(@criteria, item.attributes)
+  }
 
   (giver, taker) = (@criteria[pair.giver], @criteria[pair.taker])
   List.filled_by(@items.size, item => {

@@ -18,7 +18,9 @@ pub fn Ranking.transfer_rank_map(self, item: Str, giver: Str, taker: Str) -> Lis
 
   at = @item_index(item)
   pair = @pair(giver, taker)
-  map_up_to(map_of(@transfer_lines(pair), at, @ties), @weight_sum(pair))
+  lines = @transfer_lines(pair)
+  proof lines_give_split_position(self, pair, lines, at)
+  map_up_to(map_of(lines, at, @ties), @weight_sum(pair))
 }
 
 // Returns the same winner as `winner_range`, and all the taker's weights, from 0 to the sum of the
@@ -39,7 +41,10 @@ pub fn Ranking.transfer_winner_range(self, giver: Str, taker: Str) -> WinnerRang
 
   pair = @pair(giver, taker)
   winner = try @winner()
-  weights = first_place(@transfer_lines(pair), winner, @ties).up_to(@weight_sum(pair))
+  lines = @transfer_lines(pair)
+  proof lines_give_split_position(self, pair, lines, winner)
+  prove wins_on(lines, winner, @ties, whole(@criteria[pair.taker].weight))
+  weights = first_place(lines, winner, @ties).up_to(@weight_sum(pair))
   WinnerRange { winner: @items[winner].name, weights }
 }
 
@@ -89,9 +94,19 @@ fn map_up_to(take map: List<Stretch>, end: Fraction) -> List<Stretch> {
       == if end.value().is_below(weight) { [] } else { positions_at(old map, weight) }
   }
 
+  spec before = map
+  prove any stretch in map { stretch.weights.covers(end.value()) }
   last = map.find_where(stretch => stretch.weights.has(end)) else panic("no stretch has the end")
   map.truncate(last + 1)
   map[last].weights = map[last].weights.up_to(end)
+  proof cutting_stays_tidy(before, map, last, end.value())
+  prove every weight: Ratio {
+    positions_at(map, weight)
+      == if end.value().is_below(weight) { [] } else { positions_at(before, weight) }
+  } by {
+    cutting_keeps_the_rest(before, map, last, end.value(), weight)
+  }
+
   map
 }
 

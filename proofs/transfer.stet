@@ -1,0 +1,99 @@
+// Why a giver and taker's lines give true positions, and why their map can be cut off at the sum.
+part of whyrank
+
+spec fn Ranking.has_transfer_lines(self, lines: [ScoreLine], pair: Pair) -> Bool {
+  @is_pair(pair) and lines.size == @items.size and every item, line in lines {
+    line.slope == @exact_merit(item, pair.taker) - @exact_merit(item, pair.giver)
+      and line.intercept.value() == @split_score(item, pair, whole(0))
+  }
+}
+
+proof fn line_gives_split_score(
+  ranking: Ranking,
+  pair: Pair,
+  lines: [ScoreLine],
+  item: Int,
+  weight: Ratio,
+) {
+  require ranking.has_transfer_lines(lines, pair), 0 <= item < lines.size
+  claim lines[item].at(weight) == ranking.split_score(item, pair, weight)
+}
+
+proof fn lines_give_split_position(ranking: Ranking, pair: Pair, lines: [ScoreLine], item: Int) {
+  require ranking.has_transfer_lines(lines, pair), 0 <= item < lines.size
+  claim every weight: Ratio {
+    position_on(lines, item, ranking.ties, weight) == ranking.split_position(item, pair, weight)
+  } by {
+    prove every at, line in lines { line.at(weight) == ranking.split_score(at, pair, weight) } by {
+      line_gives_split_score(ranking, pair, lines, at, weight)
+    }
+  }
+}
+
+proof fn stays_begun(bound: Bound, low: Ratio, high: Ratio) {
+  claim if bound.has_begun(low) and not high.is_below(low) { bound.has_begun(high) }
+}
+
+// A weight above `end` is in no stretch before the one that has `end`. Any other is in none after.
+proof fn stretches_keep_to_their_side(map: [Stretch], last: Int, end: Ratio, weight: Ratio) {
+  require is_tidy(map), 0 <= last < map.size, map[last].weights.covers(end)
+  claim positions_at(if end.is_below(weight) { map[..last] } else { map[last + 1..] }, weight).size
+    == 0
+
+  if end.is_below(weight) {
+    stays_begun(map[last].weights.from, end, weight)
+    earlier_stretches_have_begun(map, last, weight)
+    prove every at, stretch in map[..last] { not stretch.weights.covers(weight) } by {
+      prove stretch.leads_to(map[at + 1])
+    }
+  } else {
+    prove every at in last + 1..map.size { not map[at].weights.from.has_begun(weight) } by {
+      prove map[last].leads_to(map[last + 1])
+      stays_begun(map[last + 1].weights.from, weight, end)
+      if map[at].weights.from.has_begun(weight) { earlier_stretches_have_begun(map, at, weight) }
+    }
+  }
+}
+
+// Whether `after` is `before` up to the stretch that has `end`, and differs only in where that
+// ends.
+spec fn is_cut(before: [Stretch], after: [Stretch], last: Int, end: Ratio) -> Bool {
+  0 <= last < before.size
+    and before[last].weights.covers(end)
+    and after.size == last + 1
+    and identical(after[..last], before[..last])
+    and after[last].position == before[last].position
+    and identical(after[last].weights.from, before[last].weights.from)
+    and after[last].weights.to is some(to)
+    and to.is_included
+    and to.weight.value() == end
+}
+
+proof fn cutting_stays_tidy(before: [Stretch], after: [Stretch], last: Int, end: Ratio) {
+  require is_tidy(before), is_cut(before, after, last, end)
+  claim is_tidy_up_to(after, end)
+
+  prove every at in 1..after.size { after[at - 1].leads_to(after[at]) } by {
+    prove before[at - 1].leads_to(before[at])
+  }
+}
+
+proof fn cutting_keeps_the_rest(
+  before: [Stretch],
+  after: [Stretch],
+  last: Int,
+  end: Ratio,
+  weight: Ratio,
+) {
+  require is_tidy(before), is_cut(before, after, last, end)
+  require after[last].weights.covers(weight)
+    == (before[last].weights.covers(weight) and not end.is_below(weight))
+  claim positions_at(after, weight)
+    == if end.is_below(weight) { [] } else { positions_at(before, weight) }
+
+  stretches_keep_to_their_side(before, last, end, weight)
+  last_adds_its_position(after, weight)
+  last_adds_its_position(before[..last + 1], weight)
+  prove positions_at(before, weight)
+    == positions_at(before[..last + 1], weight) + positions_at(before[last + 1..], weight)
+}
