@@ -12,7 +12,7 @@ pub module
 must only panic explicitly
 
 part src/explain, src/sweep, src/rank_map, src/settings, src/adjust, src/promises
-part src/transfer, src/find_transfer, src/transfer_map
+part src/transfer, src/find_transfer, src/transfer_map, src/transfer_promises
 part proofs/standings, proofs/sweep, proofs/stretches, proofs/rank_map, proofs/winner
 part proofs/transfer
 

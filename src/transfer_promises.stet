@@ -1,0 +1,179 @@
+// What a caller can count on of transfers, in terms of the calls that they'd make. This file is
+// only for proofs.
+part of whyrank
+
+pub proof fn a_transfer_keeps_the_total(ranking: Ranking, giver: Str, taker: Str, points: Int) {
+  claim if ranking.with_transfer(giver, taker, points) returns changed {
+    changed.criteria.sum(each => each.weight) == ranking.criteria.sum(each => each.weight)
+  }
+
+  if ranking.with_transfer(giver, taker, points) returns changed {
+    weights = ranking.criteria.map(each => each.weight)
+    two_terms_differ(weights, changed.criteria.map(each => each.weight), ranking.pair(giver, taker))
+  }
+}
+
+// A weight that changes is one of the two that were named. It wasn't locked, and is now within its
+// limits. Some weight is still above 0.
+pub proof fn a_transfer_breaks_no_rule(ranking: Ranking, giver: Str, taker: Str, points: Int) {
+  claim if ranking.with_transfer(giver, taker, points) returns changed {
+    every column, criterion in ranking.criteria {
+      weight = changed.criteria[column].weight
+      if weight != criterion.weight {
+        (criterion.name == giver or criterion.name == taker)
+          and criterion.allowed_weights is not :locked
+          and criterion.allowed_weights.admits(weight)
+      }
+    }
+  }
+
+  claim if ranking.with_transfer(giver, taker, points) returns changed {
+    any criterion in changed.criteria { criterion.weight > 0 }
+  }
+}
+
+// A suggested transfer can be made, and that puts the item where it said.
+pub proof fn a_found_transfer_works(
+  ranking: Ranking,
+  item: Str,
+  wanted: Int,
+  giver: Str,
+  taker: Str,
+) {
+  claim if ranking.find_transfer(item, wanted, giver, taker) returns :transfer(found) {
+    found.position <= wanted
+      and ranking.with_transfer(giver, taker, found.points) returns changed
+      and changed.position(item) == found.position
+  }
+
+  if ranking.find_transfer(item, wanted, giver, taker) returns :transfer(found) {
+    transfer_prediction_holds(ranking, item, giver, taker, found.points)
+  }
+}
+
+pub proof fn each_listed_transfer_works(ranking: Ranking, item: Str, wanted: Int, at: Size) {
+  claim if ranking.transfers(item, wanted) returns all
+      and at < all.size
+      and all[at].outcome is :transfer(found) {
+    found.position <= wanted
+      and ranking.with_transfer(all[at].giver, all[at].taker, found.points) returns changed
+      and changed.position(item) == found.position
+  }
+
+  if ranking.transfers(item, wanted) returns all
+      and at < all.size
+      and all[at].outcome is :transfer(found) {
+    transfer_prediction_holds(ranking, item, all[at].giver, all[at].taker, found.points)
+  }
+}
+
+pub proof fn the_smallest_transfer_works(ranking: Ranking, item: Str, wanted: Int) {
+  claim if ranking.smallest_transfer(item, wanted) returns :transfer(found) {
+    (giver, taker) = (found.giver.criterion, found.taker.criterion)
+    found.position <= wanted
+      and ranking.with_transfer(giver, taker, found.points) returns changed
+      and changed.position(item) == found.position
+  }
+
+  if ranking.smallest_transfer(item, wanted) returns :transfer(found) {
+    (giver, taker) = (found.giver.criterion, found.taker.criterion)
+    transfer_prediction_holds(ranking, item, giver, taker, found.points)
+  }
+}
+
+// If a caller finds a transfer that works by themselves, then they weren't told that it was locked
+// or impossible, and weren't told to move more points.
+pub proof fn no_smaller_transfer_is_missed(
+  ranking: Ranking,
+  item: Str,
+  wanted: Int,
+  giver: Str,
+  taker: Str,
+  points: Int,
+) {
+  claim if ranking.with_transfer(giver, taker, points) returns changed
+      and changed.position(item) returns position
+      and position <= wanted
+      and ranking.position(item) > wanted {
+    (ranking.find_transfer(item, wanted, giver, taker) returns :transfer(found)
+        and found.points <= points)
+      and ranking.smallest_transfer(item, wanted) returns :transfer(smallest)
+      and smallest.points <= points
+  }
+
+  transfer_prediction_holds(ranking, item, giver, taker, points)
+}
+
+// If a caller really makes a transfer, the item has the position that the map showed at the taker's
+// new weight.
+pub proof fn the_transfer_map_comes_true(
+  ranking: Ranking,
+  item: Str,
+  giver: Str,
+  taker: Str,
+  points: Int,
+) {
+  claim if ranking.transfer_rank_map(item, giver, taker) returns map
+      and ranking.with_transfer(giver, taker, points) returns changed {
+    weight = changed.criteria[ranking.criterion_index(taker)].weight
+    positions_at(map, whole(weight)) == [changed.position(item)]
+  }
+
+  transfer_prediction_holds(ranking, item, giver, taker, points)
+}
+
+// Positions after a transfer are predicted from straight lines. This shows that scoring afresh
+// agrees.
+proof fn transfer_prediction_holds(
+  ranking: Ranking,
+  item: Str,
+  giver: Str,
+  taker: Str,
+  points: Int,
+) {
+  claim if ranking.with_transfer(giver, taker, points) returns changed {
+    (changed.item_index(item) succeeds) == (ranking.item_index(item) succeeds)
+      and if ranking.item_index(item) returns at {
+        changed.item_index(item) == at
+          and changed.exact_position(at)
+            == ranking.position_after_transfer(ranking.pair(giver, taker), points, at)
+      }
+  }
+
+  if ranking.with_transfer(giver, taker, points) returns changed {
+    pair = ranking.pair(giver, taker)
+    weight = whole(ranking.criteria[pair.taker].weight + points)
+    prove every at in 0..ranking.items.size {
+      exact_score(changed.criteria, changed.items[at].attributes)
+        == ranking.split_score(at, pair, weight)
+    } by {
+      split_score_is_true(ranking, changed, pair, points, at)
+    }
+  }
+}
+
+proof fn split_score_is_true(ranking: Ranking, changed: Ranking, pair: Pair, points: Int, at: Int) {
+  require ranking.is_pair(pair), ranking.becomes_by_transfer(changed, pair, points)
+  require 0 <= at < ranking.items.size
+  claim exact_score(changed.criteria, changed.items[at].attributes)
+    == ranking.split_score(at, pair, whole(ranking.criteria[pair.taker].weight + points))
+
+  attributes = ranking.items[at].attributes
+  halfway = ranking.criteria.with_item_at(pair.giver, changed.criteria[pair.giver])
+  one_term_differs(ranking.criteria, attributes, halfway, attributes, pair.giver)
+  one_term_differs(halfway, attributes, changed.criteria, attributes, pair.taker)
+}
+
+proof fn two_terms_differ(before: [Int], after: [Int], pair: Pair) {
+  require after.size == before.size,
+    pair.giver < before.size,
+    pair.taker < before.size,
+    pair.giver != pair.taker
+  require every at, term in before { at == pair.giver or at == pair.taker or after[at] == term }
+  require after[pair.giver] + after[pair.taker] == before[pair.giver] + before[pair.taker]
+  claim after.sum() == before.sum()
+
+  prove after == before
+    .with_item_at(pair.giver, after[pair.giver])
+    .with_item_at(pair.taker, after[pair.taker])
+}
