@@ -251,6 +251,8 @@ proof fn meetings_give_position(
 
   if weight.top >= 0 {
     amounts = range_list(0, lines.size).map(rival => true_shift(lines, rival, item, ties, weight))
+
+    // A rival that the item never meets doesn't shift its position.
     prove every rival, amount in amounts { amount == 0 or do_meet(lines, item, rival) }
 
     rivals_meet_once(lines, meetings, item)

@@ -92,9 +92,7 @@ proof fn lines_give_position(ranking: Ranking, column: Int, lines: [ScoreLine], 
   claim every weight: Ratio {
     position_on(lines, item, ranking.ties, weight) == ranking.position_at(item, column, weight)
   } by {
-    prove every at, line in lines { line.at(weight) == ranking.score_at(at, column, weight) } by {
-      line_gives_score(ranking, column, lines, at, weight)
-    }
+    prove every at, line in lines { line.at(weight) == ranking.score_at(at, column, weight) }
   }
 }
 

@@ -72,10 +72,6 @@ spec fn is_cut(before: [Stretch], after: [Stretch], last: Int, end: Ratio) -> Bo
 proof fn cutting_stays_tidy(before: [Stretch], after: [Stretch], last: Int, end: Ratio) {
   require is_tidy(before), is_cut(before, after, last, end)
   claim is_tidy_up_to(after, end)
-
-  prove every at in 1..after.size { after[at - 1].leads_to(after[at]) } by {
-    prove before[at - 1].leads_to(before[at])
-  }
 }
 
 proof fn cutting_keeps_the_rest(

@@ -35,8 +35,6 @@ proof fn the_winner_has_a_stretch(map: [Stretch], lines: [ScoreLine], item: Int,
     if wins_on(lines, item, ties, weight) {
       any stretch in map { stretch.position == 1 }
     }
-  } by {
-    a_stretch_has_the_position(map, lines, item, ties, weight)
   }
 }
 
@@ -56,8 +54,6 @@ proof fn a_lead_lasts(start: Int, rate: Int, low: Ratio, high: Ratio) {
 
   if rate >= 0 {
     scaling_keeps_order(low.top * high.bottom, high.top * low.bottom, rate)
-    prove late * low.bottom >= early * high.bottom
-    scaling_keeps_order(late, 0, low.bottom)
   }
 }
 

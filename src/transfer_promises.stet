@@ -6,11 +6,6 @@ pub proof fn a_transfer_keeps_the_total(ranking: Ranking, giver: Str, taker: Str
   claim if ranking.with_transfer(giver, taker, points) returns changed {
     changed.criteria.sum(each => each.weight) == ranking.criteria.sum(each => each.weight)
   }
-
-  if ranking.with_transfer(giver, taker, points) returns changed {
-    weights = ranking.criteria.map(each => each.weight)
-    two_terms_differ(weights, changed.criteria.map(each => each.weight), ranking.pair(giver, taker))
-  }
 }
 
 // A weight that changes is one of the two that were named. It wasn't locked, and is now within its
@@ -162,18 +157,4 @@ proof fn split_score_is_true(ranking: Ranking, changed: Ranking, pair: Pair, poi
   halfway = ranking.criteria.with_item_at(pair.giver, changed.criteria[pair.giver])
   one_term_differs(ranking.criteria, attributes, halfway, attributes, pair.giver)
   one_term_differs(halfway, attributes, changed.criteria, attributes, pair.taker)
-}
-
-proof fn two_terms_differ(before: [Int], after: [Int], pair: Pair) {
-  require after.size == before.size,
-    pair.giver < before.size,
-    pair.taker < before.size,
-    pair.giver != pair.taker
-  require every at, term in before { at == pair.giver or at == pair.taker or after[at] == term }
-  require after[pair.giver] + after[pair.taker] == before[pair.giver] + before[pair.taker]
-  claim after.sum() == before.sum()
-
-  prove after == before
-    .with_item_at(pair.giver, after[pair.giver])
-    .with_item_at(pair.taker, after[pair.taker])
 }
