@@ -1,7 +1,8 @@
 # Why It Ranks There
 
 A Stet package that explains an item's place in a weighted ranking, and finds the smallest change to
-one weight or attribute that would lift it to a wanted position. All of its arithmetic is exact.
+one weight or attribute that would lift it to a wanted position. It can also move points between two
+weights, which keeps their total. All of its arithmetic is exact.
 
 Add it with `stet add PATH/TO/THIS/FOLDER local/whyrank`, and then:
 
@@ -80,10 +81,40 @@ Items and criteria are given by name. A *setting* is `:weight(criterion)` or
 | `smallest_change(item, wanted)` | The first of those |
 | `with_value(setting, value)` | A new ranking with the change made, if it's allowed |
 
+### Transfers
+If the weights have to keep their total, as in a tender, use a *transfer*: a whole number of points,
+1 or more, leaves one criterion's weight (the *giver*) and joins another's (the *taker*).
+`adjustments` and `smallest_change` don't include these.
+
+| Call | What it returns |
+|-|-|
+| `find_transfer(item, wanted, giver, taker)` | The `:transfer` of fewest points, or `:already_there`, `:locked` (if either weight is) or `:impossible` |
+| `transfers(item, wanted)` | That outcome for every giver and taker: fewest points first, then the impossible, then the locked |
+| `smallest_transfer(item, wanted)` | The first of those. With one criterion, `:impossible` or `:already_there` |
+| `with_transfer(giver, taker, points)` | A new ranking with the transfer made, if it's allowed |
+| `transfer_rank_map(item, giver, taker)` | The item's position as the taker's weight runs from 0 to the sum of the two, while the giver has the rest |
+| `transfer_winner_range(giver, taker)` | The winner, and the taker's weights in that range over which it holds |
+
+```stet
+if ranking.smallest_transfer("Loft", 1) is :transfer(transfer) {
+  Console.print("{transfer}")  // move 2 from space (3 to 1) to light (2 to 4), to be number 1
+  changed = ranking.with_transfer(transfer.giver.criterion, transfer.taker.criterion, transfer.points)
+  Console.print("Loft is now number {changed.position("Loft")}")
+}
+```
+Neither weight may be locked, and each has to end within its limits, at 0 or more, and no larger than
+an Int. The two change at once, so the only weight above 0 may give away all of its points. The map
+and the range pay no regard to locks or limits.
+
+### Speed
 The time that a call takes grows in step with the number of criteria, and as n log n for n items,
-except that `crossings` looks at every pair. With a million items and ten criteria, `adjustments`
-took about 5 seconds, and `explain` and `rank_map` about 1. `crossings` took 0.3 seconds for a
-thousand items.
+however large the numbers are. But `crossings` looks at every pair of items, and `transfers` and
+`smallest_transfer` take time and memory for every pair of criteria.
+
+With a million items and ten criteria, `explain` and `rank_map` took about 1 second, `adjustments`
+about 7, `find_transfer` 0.5, `transfer_rank_map` 2.5 and `smallest_transfer` about 40. `crossings`
+took half a second for a thousand items. With three items and a thousand criteria, `transfers` took
+1 second and 200 MB.
 
 ## What's proved
 **Positions**
@@ -121,9 +152,31 @@ thousand items.
 - A `Fraction` has the value that it was made from, in lowest terms. `compare`, `==` and `Span.has`
   are exact.
 
+**Transfers**
+- `with_transfer` accepts exactly the transfers that are allowed. It moves just those points, keeps
+  the total, changes nothing else, and never breaks a lock or a limit. A weight is still above 0.
+- It accepts a transfer from `find_transfer`, `transfers` or `smallest_transfer`, and the item then
+  has the position that the transfer named, which is the wanted one or better. The transfer gives
+  both weights truly, before and after.
+- No allowed transfer of fewer points works for that giver and taker. For `smallest_transfer`, nor
+  does one for any other.
+- `find_transfer` says `:already_there` exactly when the item is. Otherwise it says `:locked` exactly
+  when either weight is, and `:impossible` only when no allowed transfer works. `transfers` gives one
+  such answer for each giver and taker.
+- `smallest_transfer` says `:already_there` exactly when the item is. Otherwise it says `:locked`
+  exactly when there are two criteria or more, and every pair has a locked weight. It says
+  `:impossible` only when no allowed transfer works.
+- Each fraction from 0 to the sum is in exactly one stretch of a `transfer_rank_map`, which has the
+  item's true position there, and no other fraction is in any. The stretches are in order, none is
+  empty, and neighbors have different positions. If you make a transfer, the item has the position
+  that the map showed.
+- `transfer_winner_range` has the same winner as `winner_range`, and exactly the fractions from 0 to
+  the sum at which that has position 1.
+
 **Valid calls get an answer**
-- `Ranking.new` refuses exactly the input that NOTES.md lists. The calls in the table fail only for
-  an unknown name, a wanted position below 1, or a change that isn't allowed.
+- `Ranking.new` refuses exactly the input that NOTES.md lists. The calls in the tables fail only for
+  an unknown name, a wanted position below 1, one criterion as both giver and taker, or a change or
+  transfer that isn't allowed.
 - All of those calls end. None overflows, indexes out of range or reaches a `panic` line.
 
 ### Where the proofs stop
@@ -134,12 +187,14 @@ thousand items.
 
 ### Only tested
 - **Against a slow model,** with three criteria and small numbers: the rest of `explain` (whom the
-  item ties with, and the other kinds of lead), the order of `adjustments` after the first, and
-  which of two equally small changes is suggested.
+  item ties with, and the other kinds of lead), the order of `adjustments` and `transfers` after the
+  first, and which of two equally small changes or transfers is suggested.
 - **By examples:** the wording of each kind of answer and `Problem`, and which `Problem` a refused
   call gives.
 - **Against float division,** and on a few huge numbers: `Fraction.to_float`.
-- **By timing,** with up to 64,000 items or criteria: how each call's time grows.
+- **By timing,** with up to 64,000 items or criteria: how each call's time grows. `transfers` and
+  `smallest_transfer` are timed only as the items grow.
 
 The claims on crossings, rank maps and the winner's range are also backed by two models that share
-none of their terms. One uses small numbers, and the other numbers that span the Ints.
+none of their terms. One uses small numbers, and the other numbers that span the Ints. The second
+also checks a giver and taker's map and range, on both kinds of number.

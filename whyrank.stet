@@ -1,5 +1,5 @@
 // Explains an item's place in a weighted ranking, and finds the smallest change to one weight or
-// attribute that would lift it to a wanted position.
+// attribute that would lift it to a wanted position, or the smallest transfer between two weights.
 //
 // An item's score is the sum of its attributes, each multiplied by its criterion's weight. The
 // highest score has position 1. Scores are big integers, so nothing overflows or is rounded.
