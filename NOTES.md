@@ -1,9 +1,10 @@
 # Notes
 
 ## Open questions
-- A refused transfer "names any weight at fault, the giver before the taker". If both are at fault
-  for the same reason, should it name both? For now it names just the giver, as a `Problem` names
-  one setting.
+- With a step, a transfer's points are "rounded up to a multiple". What if that multiple breaks a
+  limit, is more than the giver has, or lets another rival past? Rules 10 and 11 forbid suggesting
+  it. So for now the answer is the least multiple that's allowed and works, which may be a later
+  one, and it's `:impossible` if there's none.
 
 ## Rules that must always hold
 1. My item's position follows from the exact scores and the rule for ties. Nothing is rounded, and
@@ -22,8 +23,11 @@
     or a limit.
 11. A suggested transfer is accepted when I make it, and my item then has the position that it named.
     No allowed transfer of fewer points works, and I'm told that it's impossible only when none does.
+    If I gave a step, only its multiples count as allowed.
 12. A giver and taker's rank map and winner's range are right at every weight that they cover,
     including the exact fractions at which items tie.
+13. The points of every suggested transfer are a multiple of the step that I gave.
+14. Leaving the step out is the same as a step of 1, which rules out no transfer and slows no answer.
 
 ## Other rules that a user would notice
 - 0 isn't an allowed value for a weight while every other weight is 0, whatever its limits, its
@@ -46,12 +50,15 @@
 - A transfer moves a whole number of points, 1 or more. Neither weight may be locked, and each has to
   end within its limits, at 0 or more, and no larger than an Int. So where a weight is now outside
   its limits, a small transfer may be refused and a larger one allowed.
-- Transfers are listed by fewest points, then the impossible, then the locked. Equals go by the
-  giver's place among the criteria, and then the taker's. With one criterion, even a locked one, the
-  smallest transfer is `:impossible`, unless the item is already there.
+- A step applies to the points, so the weights needn't be multiples of it. It doesn't affect whether
+  an answer is `:already_there` or `:locked`.
+- Transfers are listed by fewest points, after any rounding, then the impossible, then the locked.
+  Equals go by the giver's place among the criteria, and then the taker's. With one criterion, even a
+  locked one, the smallest transfer is `:impossible`, unless the item is already there.
 - A request about a transfer is refused for the first of these: an unknown item, giver or taker; one
-  criterion as both; a wanted position below 1, or fewer than 1 point. Making one is then refused for
-  a lock, and then for where a weight would end, each time for the giver before the taker.
+  criterion as both; a wanted position below 1, or fewer than 1 point; a step below 1, even if the
+  item is already there. Making one is then refused for a lock, and then for where a weight would
+  end. If both weights are at fault for the same reason, the refusal names just the giver.
 - Limits apply only to changes, so a current value may be outside them. A suggestion is then inside.
 - Even a `:free` setting can only be given an Int, so a change that needs more is `:impossible`. A
   crossing or a stretch may lie beyond the Ints.
