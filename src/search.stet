@@ -38,7 +38,40 @@ pub fn nearest(leads: [Lead], limits: Interval, start: Int, room: Int) -> Found?
     }
   }
 
-  intervals = intervals_ahead(leads, limits)
+  nearest_with_room(intervals_ahead(leads, limits), limits, start, room)
+}
+
+// Returns the first value within the limits that's a whole number of steps above `start`, and has
+// at most `room` rivals ahead. Rounding up the nearest value wouldn't do, since another rival may
+// be ahead by then. So this searches over the number of steps.
+pub fn first_in_steps(leads: [Lead], limits: Interval, start: Int, step: Int, room: Int) -> Found? {
+  proved require 0 <= start <= limits.low and step >= 1
+
+  counts = try limits.in_steps(start, step)
+  var intervals = List<Interval>()
+  for lead in leads {
+    values = lead.positive_within(limits) else continue
+    if values.in_steps(start, step) is some(interval) { intervals.push(interval) }
+  }
+
+  found = try nearest_with_room(intervals, counts, 0, room)
+  Found { ..found, value: start + found.value * step }
+}
+
+// Does the work of `nearest`, given the interval on which each rival is ahead.
+fn nearest_with_room(intervals: [Interval], limits: Interval, start: Int, room: Int) -> Found? {
+  claim if result is some(found) {
+    limits.has(found.value)
+      and found.ahead == holding(intervals, found.value)
+      and found.ahead <= room
+  }
+
+  claim every value: Int {
+    if limits.has(value) and holding(intervals, value) <= room {
+      result is some(found) and gap(found.value, start) <= gap(value, start)
+    }
+  }
+
   lows = intervals.map(interval => interval.low).sorted()
   highs = intervals.map(interval => interval.high).sorted()
   first = start.clamp(limits.low, limits.high)
@@ -79,6 +112,14 @@ pub fn nearest(leads: [Lead], limits: Interval, start: Int, room: Int) -> Found?
 pub fn distance(a: Int, b: Int) -> i128 { (i128(a) - b).abs() }
 
 pub fn Interval.has(self, value: Int) -> Bool { @low <= value <= @high }
+
+// Returns the numbers of steps from `start` that land in this interval, or none if they all miss.
+fn Interval.in_steps(self, start: Int, step: Int) -> Interval? {
+  proved require 0 <= start <= @low and step >= 1
+
+  (low, high) = ((@low - start).ceil_div(step), (@high - start) / step)
+  if low <= high { Interval { low, high } } else { none }
+}
 
 fn is_nearer(a: Int, b: Int, start: Int) -> Bool {
   (distance(a, start), a) < (distance(b, start), b)

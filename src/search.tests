@@ -1,4 +1,5 @@
 type Small = Int where -9 <= it <= 9
+type Digit = Int where 0 <= it <= 9
 
 const all_ints = Interval { low: Int.min_value(), high: Int.max_value() }
 
@@ -43,5 +44,36 @@ test "it agrees with trying every value" (
     working = tried.filter(found => found.ahead <= room)
     expect nearest(leads, limits, start, room)
       == working.min_by(found => (found.value - start).abs())
+  }
+}
+
+test "steps that miss one window go on to the next" {
+  // One rival is ahead from 11 to 13 and from 22 up, and two are elsewhere.
+  leads = [lead(11, -1), lead(-13, 1), lead(22, -1)]
+  limits = Interval { low: 1, high: Int.max_value() }
+  expect first_in_steps(leads, limits, 0, 4, 1) == Found { value: 12, ahead: 1 }
+  expect first_in_steps(leads, limits, 0, 5, 1) == Found { value: 25, ahead: 1 }
+  expect first_in_steps(leads, limits, 1, 5, 1) == Found { value: 11, ahead: 1 }
+  expect first_in_steps(leads, Interval { low: 1, high: 24 }, 0, 5, 1) is none
+}
+
+test "a search in steps agrees with trying every step" (
+  lines: List<(Small, Small)>,
+  start: Digit,
+  offset: Digit,
+  width: Digit,
+) {
+  limits = Interval { low: start + offset, high: start + offset + width }
+  leads = lines.map(((intercept, slope)) => lead(9 * intercept, slope))
+  tried = List.filled_by(width + 1, at => {
+    value = limits.low + at
+    Found { value, ahead: lines.count(((intercept, slope)) => 9 * intercept + slope * value > 0) }
+  })
+
+  for step in 1..=6 {
+    for room in 0..=lines.size {
+      expect first_in_steps(leads, limits, start, step, room)
+        == tried.first_where(found => (found.value - start) % step == 0 and found.ahead <= room)
+    }
   }
 }
