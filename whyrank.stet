@@ -71,6 +71,7 @@ pub type Problem =
   | same_criterion(Text)
   | too_few_points(Int)
   | weight_too_large(Text)
+  | step_too_small(Int)
 
 Problem is Shown {
   fn text(self) -> Text {
@@ -89,6 +90,7 @@ Problem is Shown {
       :same_criterion(name) => "{name} can't be both the giver and the taker"
       :too_few_points(points) => "a transfer needs at least 1 point, not {points}"
       :weight_too_large(name) => "the weight of {name} can't be larger than {Int.max_value()}"
+      :step_too_small(step) => "a step must be at least 1, not {step}"
     }
   }
 }

@@ -15,25 +15,29 @@ pub data WeightChange { criterion: Text, from: Int, to: Int }
 pub data TransferOption { giver: Text, taker: Text, outcome: TransferOutcome }
 
 // Returns the fewest points that may go from the giver's weight to the taker's, and put the item at
-// the wanted position or better. To make the transfer, call `with_transfer`.
+// the wanted position or better. Only multiples of `step` count. To make the transfer, call
+// `with_transfer`.
 pub fn Ranking.find_transfer(
   self,
   item: Str,
   wanted: Int,
   giver: Str,
   taker: Str,
+  step: Int = 1,
 ) -> TransferOutcome fails Problem {
   claim never panics except ["deep recursion"]
   claim terminates
-  claim succeeds == (@item_index(item) returns _ and wanted >= 1 and @pair(giver, taker) returns _)
+  claim succeeds
+    == (@item_index(item) returns _ and wanted >= 1 and @pair(giver, taker) returns _ and step >= 1)
   claim if succeeds {
-    @is_right_transfer(result, @item_index(item), wanted, @pair(giver, taker))
+    @is_right_transfer(result, @item_index(item), wanted, @pair(giver, taker), step)
   }
 
   at = @item_index(item)
   pair = @pair(giver, taker)
   if wanted < 1 { fail :no_such_position(wanted) }
-  @transfer_outcome(at, wanted, pair)
+  if step < 1 { fail :step_too_small(step) }
+  @transfer_outcome(at, wanted, pair, step)
 }
 
 // Tries every giver and taker, both ways round. The transfers come first, from the fewest points to
@@ -65,7 +69,7 @@ pub fn Ranking.transfers(self, item: Str, wanted: Int) -> List<TransferOption> f
 
   var options = List<TransferOption>()
   for pair in all_pairs(@criteria.size) {
-    outcome = @transfer_outcome(at, wanted, pair)
+    outcome = @transfer_outcome(at, wanted, pair, 1)
     (giver, taker) = (@criteria[pair.giver].name, @criteria[pair.taker].name)
     options.push(TransferOption { giver, taker, outcome })
   }
@@ -93,13 +97,13 @@ pub fn Ranking.smallest_transfer(self, item: Str, wanted: Int) -> TransferOutcom
 
   claim if succeeds and result is :transfer(transfer) {
     @pair(transfer.giver.criterion, transfer.taker.criterion) returns pair
-      and @is_right_transfer(result, @item_index(item), wanted, pair)
+      and @is_right_transfer(result, @item_index(item), wanted, pair, 1)
   }
 
   claim if succeeds and result is not :already_there {
     every pair: Pair {
       every points: Int {
-        if @transfer_works(pair, points, @item_index(item), wanted) {
+        if @transfer_works(pair, points, @item_index(item), wanted, 1) {
           result is :transfer(transfer) and transfer.points <= points
         }
       }
@@ -110,9 +114,15 @@ pub fn Ranking.smallest_transfer(self, item: Str, wanted: Int) -> TransferOutcom
   @transfers(item, wanted).first()?.outcome else :impossible
 }
 
-fn Ranking.transfer_outcome(self, item: Size, wanted: Int, pair: Pair) -> TransferOutcome {
-  proved require item < @items.size and wanted >= 1 and @is_pair(pair)
-  claim @is_right_transfer(result, item, wanted, pair)
+fn Ranking.transfer_outcome(
+  self,
+  item: Size,
+  wanted: Int,
+  pair: Pair,
+  step: Int,
+) -> TransferOutcome {
+  proved require item < @items.size and wanted >= 1 and @is_pair(pair) and step >= 1
+  claim @is_right_transfer(result, item, wanted, pair, step)
 
   if @position_of(item) <= wanted { return :already_there }
 
@@ -129,7 +139,8 @@ fn Ranking.transfer_outcome(self, item: Size, wanted: Int, pair: Pair) -> Transf
   lines = @transfer_lines(pair)
   proof lines_give_split_position(self, pair, lines, item)
   leads = leads_over(lines, item, @ties)
-  found = search.nearest(leads, weights, taker.weight, wanted - 1) else return :impossible
+  found =
+    search.first_in_steps(leads, weights, taker.weight, step, wanted - 1) else return :impossible
 
   points = found.value - taker.weight
   :transfer(Transfer {
@@ -182,7 +193,7 @@ spec fn Ranking.is_option_for(self, option: TransferOption, pair: Pair) -> Bool 
 
 spec fn Ranking.is_right_option(self, option: TransferOption, item: Int, wanted: Int) -> Bool {
   @pair(option.giver, option.taker) returns pair
-    and @is_right_transfer(option.outcome, item, wanted, pair)
+    and @is_right_transfer(option.outcome, item, wanted, pair, 1)
 }
 
 spec fn Ranking.is_right_transfer(
@@ -191,17 +202,18 @@ spec fn Ranking.is_right_transfer(
   item: Int,
   wanted: Int,
   pair: Pair,
+  step: Int,
 ) -> Bool {
   (outcome is :already_there) == (@exact_position(item) <= wanted) and match outcome {
     :already_there => true
     :locked => @is_either_locked(pair)
     :impossible => not @is_either_locked(pair)
-      and every points: Int { not @transfer_works(pair, points, item, wanted) }
+      and every points: Int { not @transfer_works(pair, points, item, wanted, step) }
     :transfer(transfer) => @has_both_sides(transfer, pair)
-      and @transfer_works(pair, transfer.points, item, wanted)
+      and @transfer_works(pair, transfer.points, item, wanted, step)
       and transfer.position == @position_after_transfer(pair, transfer.points, item)
       and every points: Int {
-        if @transfer_works(pair, points, item, wanted) { transfer.points <= points }
+        if @transfer_works(pair, points, item, wanted, step) { transfer.points <= points }
       }
   }
 }
@@ -220,8 +232,17 @@ spec fn WeightChange.changes(self, criterion: Criterion, points: Int) -> Bool {
   @criterion == criterion.name and @from == criterion.weight and @to == @from + points
 }
 
-spec fn Ranking.transfer_works(self, pair: Pair, points: Int, item: Int, wanted: Int) -> Bool {
-  @allows_transfer(pair, points) and @position_after_transfer(pair, points, item) <= wanted
+spec fn Ranking.transfer_works(
+  self,
+  pair: Pair,
+  points: Int,
+  item: Int,
+  wanted: Int,
+  step: Int,
+) -> Bool {
+  search.is_multiple(points, step)
+    and @allows_transfer(pair, points)
+    and @position_after_transfer(pair, points, item) <= wanted
 }
 
 spec fn Ranking.position_after_transfer(self, pair: Pair, points: Int, item: Int) -> Int {

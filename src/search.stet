@@ -25,6 +25,8 @@ pub spec fn ahead_at(leads: [Lead], value: Int) -> Int {
 
 pub spec fn gap(a: Int, b: Int) -> Int { max(a - b, b - a) }
 
+pub spec fn is_multiple(number: Int, step: Int) -> Bool { step >= 1 and number % step == 0 }
+
 // Returns the value within the limits that's nearest to `start` and has at most `room` rivals
 // ahead. Of two that are equally near, it's the lower.
 pub fn nearest(leads: [Lead], limits: Interval, start: Int, room: Int) -> Found? {

@@ -203,18 +203,20 @@ pub fn Model.transferred(self, giver: Int, taker: Int, points: Int) -> Model? {
   changed
 }
 
-// Tries every number of points that the giver has, from the fewest up.
+// Tries every multiple of the step, up to all the points that the giver has.
 pub fn Model.find_transfer(
   self,
   item: Int,
   wanted: Int,
   giver: Int,
   taker: Int,
+  step: Int = 1,
 ) -> TransferOutcome {
   if @position(item) <= wanted { return :already_there }
   if [giver, taker].any(column => @criteria[column].allowed_weights is :locked) { return :locked }
 
   for points in 1..=@criteria[giver].weight {
+    if points % step != 0 { continue }
     changed = @transferred(giver, taker, points) else continue
     position = changed.position(item)
     if position > wanted { continue }

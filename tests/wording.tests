@@ -25,6 +25,7 @@ test "a refused change names its setting" {
 test "a refused transfer says why" {
   expect problem_text(:same_criterion("rent")) == "rent can't be both the giver and the taker"
   expect problem_text(:too_few_points(0)) == "a transfer needs at least 1 point, not 0"
+  expect problem_text(:step_too_small(-5)) == "a step must be at least 1, not -5"
   expect problem_text(:weight_too_large("rent"))
     == "the weight of rent can't be larger than 9223372036854775807"
 }

@@ -1,0 +1,121 @@
+// Asking for transfers in round numbers.
+import whyrank { Criterion, Ranking }
+import ./model { Model, World }
+import ./samples { plane, tender }
+
+// Returns the points that put b first, or none if that's impossible.
+fn points_for(ranking: Ranking, giver: Str, taker: Str, step: Int) -> Int? {
+  match ranking.find_transfer("b", 1, giver, taker, step) {
+    :transfer(found) => found.points
+    :impossible => none
+    :already_there | :locked => panic("there was nothing to search for")
+  }
+}
+
+test "the points are rounded up to a multiple of the step" {
+  expect "{tender().find_transfer("b", 1, "price", "quality", step: 5)}"
+    == "move 15 from price (50 to 35) to quality (30 to 45), to be number 1"
+  expect points_for(tender(), "price", "quality", 1) == 11
+}
+
+test "points that are already a multiple stay as they are" {
+  expect points_for(tender(ties: :share_better), "price", "quality", each(1, 5, 10)) == 10
+}
+
+test "the weights needn't be multiples of the step" {
+  criteria = [
+    Criterion { name: "price", weight: 48 },
+    Criterion { name: "quality", weight: 33 },
+    Criterion { name: "service", weight: 19 },
+  ]
+
+  ranking = Ranking.new(criteria, tender().items)
+  expect "{ranking.find_transfer("b", 1, "price", "quality", step: 5)}"
+    == "move 10 from price (48 to 38) to quality (33 to 43), to be number 1"
+}
+
+test "rounding never breaks a limit, or takes more than the giver has" {
+  expect points_for(tender(quality: :at_most(44)), "price", "quality", 5) is none
+  expect points_for(tender(price: :at_least(36)), "price", "quality", 5) is none
+  expect points_for(tender(:at_least(35), :at_most(45)), "price", "quality", 5) == 15
+  expect points_for(tender(quality: :at_least(46)), "price", "quality", 5) == 20
+  expect points_for(tender(), "service", "quality", 20) == 20
+  expect points_for(tender(), "service", "quality", 21) is none
+}
+
+test "a multiple that would let another rival past isn't suggested" {
+  // b is first from 11 points to 13. Then c is.
+  ranking = plane((40, 0), [(10, -30), (0, 0), (-13, 27)])
+  expect points_for(ranking, "x", "y", 4) == 12
+  expect points_for(ranking, "x", "y", 5) is none
+}
+
+test "if the next multiple doesn't work, a later one is found" {
+  // b is second from 11 points to 13, and again from 22, where it passes d.
+  ranking = plane((40, 0), [(10, -30), (0, 0), (-13, 27), (22, -18)])
+  expect "{ranking.find_transfer("b", 2, "x", "y")}"
+    == "move 11 from x (40 to 29) to y (0 to 11), to be number 2"
+  expect "{ranking.find_transfer("b", 2, "x", "y", step: 5)}"
+    == "move 25 from x (40 to 15) to y (0 to 25), to be number 2"
+}
+
+test "the position is the one that the rounded points reach" {
+  expect "{tender().find_transfer("c", 2, "price", "service", step: 15)}"
+    == "move 15 from price (50 to 35) to service (20 to 35), to be number 1"
+}
+
+test "a step may be as large as an Int, and so may the number of steps" {
+  (least, most) = (Int.min_value(), Int.max_value())
+  marks = [(most, least), (least, most)]
+  expect points_for(plane((most, 0), marks), "x", "y", 3) == (1 << 62) + 2
+  expect points_for(plane((most, 0), marks), "x", "y", most) == most
+  expect points_for(plane((most, 1), marks), "x", "y", most) is none
+
+  // This takes every point, and the next even number isn't an Int.
+  expect points_for(plane((most, 0), [(most, 0), (least, 1)]), "x", "y", 2) is none
+}
+
+test "being already there, or locked, doesn't depend on the step" {
+  (ranking, step) = (tender(quality: :locked), each(5, 1000))
+  expect ranking.find_transfer("a", 1, "price", "quality", step) is :already_there
+  expect ranking.find_transfer("b", 1, "price", "quality", step) is :locked
+}
+
+test "a step below 1 is refused, even for an item that's already there" {
+  (item, step) = (each("a", "b"), each(0, -5))
+  expect tender().find_transfer(item, 1, "price", "quality", step) fails :step_too_small(given)
+    and given == step
+}
+
+test "every other refusal comes before the step's" {
+  (ranking, item) = (tender(), each("a", "b"))
+  expect ranking.find_transfer("z", 1, "price", "quality", 0) fails :unknown_item("z")
+  expect ranking.find_transfer(item, 1, "price", "size", 0) fails :unknown_criterion("size")
+  expect ranking.find_transfer(item, 1, "price", "price", 0) fails :same_criterion("price")
+  expect ranking.find_transfer(item, 0, "price", "quality", 0) fails :no_such_position(0)
+}
+
+type Extra = Int where 0 <= it <= 8
+
+// A World's own weights are too small to hold many steps.
+fn heavier(world: World, extra: [Extra; 3]) -> Model {
+  var model = world.model()
+  for column in 0..3 { model.criteria[column].weight += extra[column] }
+  model
+}
+
+test "each answer is the one that trying every multiple finds" (world: World, extra: [Extra; 3]) {
+  model = heavier(world, extra)
+  ranking = model.ranking()
+  for at, item in model.items {
+    for wanted in 1..=model.position(at) {
+      for (giver, taker) in model.pairs() {
+        (from, to) = (model.criteria[giver].name, model.criteria[taker].name)
+        for step in [1, 2, 3, 5] {
+          expect ranking.find_transfer(item.name, wanted, from, to, step)
+            == model.find_transfer(at, wanted, giver, taker, step)
+        }
+      }
+    }
+  }
+}
