@@ -35,21 +35,21 @@ pub fn Ranking.find_transfer(
 
   at = @item_index(item)
   pair = @pair(giver, taker)
-  if wanted < 1 { fail :no_such_position(wanted) }
-  if step < 1 { fail :step_too_small(step) }
+  check_wanted_and_step(wanted, step)
   @transfer_outcome(at, wanted, pair, step)
 }
 
 // Tries every giver and taker, both ways round. The transfers come first, from the fewest points to
 // the most, then the impossible, and then the locked. Equals go by the giver's place among the
-// criteria, and then the taker's.
-pub fn Ranking.transfers(self, item: Str, wanted: Int) -> List<TransferOption> fails Problem {
+// criteria, and then the taker's. As in `find_transfer`, only multiples of `step` count.
+pub fn Ranking.transfers(self, item: Str, wanted: Int, step: Int = 1) -> List<TransferOption>
+    fails Problem {
   claim never panics except ["deep recursion"]
   claim terminates
-  claim fails == (@item_index(item) fails _ or wanted < 1)
+  claim fails == (@item_index(item) fails _ or wanted < 1 or step < 1)
   claim if succeeds { result.size == @criteria.size * (@criteria.size - 1) }
   claim if succeeds {
-    every option in result { @is_right_option(option, @item_index(item), wanted) }
+    every option in result { @is_right_option(option, @item_index(item), wanted, step) }
   }
 
   claim if succeeds {
@@ -65,11 +65,11 @@ pub fn Ranking.transfers(self, item: Str, wanted: Int) -> List<TransferOption> f
   }
 
   at = @item_index(item)
-  if wanted < 1 { fail :no_such_position(wanted) }
+  check_wanted_and_step(wanted, step)
 
   var options = List<TransferOption>()
   for pair in all_pairs(@criteria.size) {
-    outcome = @transfer_outcome(at, wanted, pair, 1)
+    outcome = @transfer_outcome(at, wanted, pair, step)
     (giver, taker) = (@criteria[pair.giver].name, @criteria[pair.taker].name)
     options.push(TransferOption { giver, taker, outcome })
   }
@@ -80,10 +80,11 @@ pub fn Ranking.transfers(self, item: Str, wanted: Int) -> List<TransferOption> f
 
 // Returns the first outcome that `transfers` lists. With only one criterion there's none, so it's
 // `:impossible`, unless the item is already there.
-pub fn Ranking.smallest_transfer(self, item: Str, wanted: Int) -> TransferOutcome fails Problem {
+pub fn Ranking.smallest_transfer(self, item: Str, wanted: Int, step: Int = 1) -> TransferOutcome
+    fails Problem {
   claim never panics except ["deep recursion"]
   claim terminates
-  claim fails == (@item_index(item) fails _ or wanted < 1)
+  claim fails == (@item_index(item) fails _ or wanted < 1 or step < 1)
   claim if succeeds {
     (result is :already_there) == (@exact_position(@item_index(item)) <= wanted)
   }
@@ -97,21 +98,29 @@ pub fn Ranking.smallest_transfer(self, item: Str, wanted: Int) -> TransferOutcom
 
   claim if succeeds and result is :transfer(transfer) {
     @pair(transfer.giver.criterion, transfer.taker.criterion) returns pair
-      and @is_right_transfer(result, @item_index(item), wanted, pair, 1)
+      and @is_right_transfer(result, @item_index(item), wanted, pair, step)
   }
 
   claim if succeeds and result is not :already_there {
     every pair: Pair {
       every points: Int {
-        if @transfer_works(pair, points, @item_index(item), wanted, 1) {
+        if @transfer_works(pair, points, @item_index(item), wanted, step) {
           result is :transfer(transfer) and transfer.points <= points
         }
       }
     }
   }
 
-  if @position(item) <= wanted { return :already_there }
-  @transfers(item, wanted).first()?.outcome else :impossible
+  position = @position(item)
+  check_wanted_and_step(wanted, step)
+
+  if position <= wanted { return :already_there }
+  @transfers(item, wanted, step).first()?.outcome else :impossible
+}
+
+fn check_wanted_and_step(wanted: Int, step: Int) fails Problem {
+  if wanted < 1 { fail :no_such_position(wanted) }
+  if step < 1 { fail :step_too_small(step) }
 }
 
 fn Ranking.transfer_outcome(
@@ -191,9 +200,15 @@ spec fn Ranking.is_option_for(self, option: TransferOption, pair: Pair) -> Bool 
   @pair(option.giver, option.taker) returns found and found == pair
 }
 
-spec fn Ranking.is_right_option(self, option: TransferOption, item: Int, wanted: Int) -> Bool {
+spec fn Ranking.is_right_option(
+  self,
+  option: TransferOption,
+  item: Int,
+  wanted: Int,
+  step: Int,
+) -> Bool {
   @pair(option.giver, option.taker) returns pair
-    and @is_right_transfer(option.outcome, item, wanted, pair, 1)
+    and @is_right_transfer(option.outcome, item, wanted, pair, step)
 }
 
 spec fn Ranking.is_right_transfer(

@@ -1,5 +1,5 @@
 // Asking for transfers in round numbers.
-import whyrank { Criterion, Ranking }
+import whyrank { Criterion, Item, Ranking, TransferOption }
 import ./model { Model, World }
 import ./samples { plane, tender }
 
@@ -75,16 +75,73 @@ test "a step may be as large as an Int, and so may the number of steps" {
   expect points_for(plane((most, 0), [(most, 0), (least, 1)]), "x", "y", 2) is none
 }
 
+test "the smallest transfer is rounded too, and can be made" {
+  expect "{tender().smallest_transfer("b", 1, step: 5)}"
+    == "move 15 from price (50 to 35) to quality (30 to 45), to be number 1"
+  standings = tender().with_transfer("price", "quality", 15).standings()
+  expect standings.map(each => "{each.item} {each.score}") == ["b 7475", "a 7250", "c 7150"]
+
+  expect tender().smallest_transfer("b", 1) is :transfer(found) and found.points == 11
+  expect tender().smallest_transfer("b", 1, step: 1) == tender().smallest_transfer("b", 1)
+}
+
+test "the list has the rounded points" {
+  expect tender().transfers("b", 1, step: 4).map(option => "{option}") == [
+    "move 12 from price (50 to 38) to quality (30 to 42), to be number 1",
+    "move 16 from service (20 to 4) to quality (30 to 46), to be number 1",
+    "price to service: no allowed transfer works",
+    "quality to price: no allowed transfer works",
+    "quality to service: no allowed transfer works",
+    "service to price: no allowed transfer works",
+  ]
+
+  expect tender().transfers("c", 2, step: 10).map(option => "{option}") == [
+    "move 10 from price (50 to 40) to service (20 to 30), to be number 2",
+    "move 10 from quality (30 to 20) to service (20 to 30), to be number 2",
+    "move 20 from price (50 to 30) to quality (30 to 50), to be number 2",
+    "quality to price: no allowed transfer works",
+    "service to price: no allowed transfer works",
+    "service to quality: no allowed transfer works",
+  ]
+}
+
+test "transfers that round to the same points go by the giver's place" {
+  items = tender().items.map(item => Item { ..item, attributes: item.attributes.reversed() })
+  ranking = Ranking.new(tender().criteria.reversed(), items)
+  expect "{ranking.smallest_transfer("b", 1)}"
+    == "move 11 from price (50 to 39) to quality (30 to 41), to be number 1"
+  expect points_for(ranking, "price", "quality", 5) == 15
+  expect "{ranking.smallest_transfer("b", 1, step: 5)}"
+    == "move 15 from service (20 to 5) to quality (30 to 45), to be number 1"
+}
+
 test "being already there, or locked, doesn't depend on the step" {
   (ranking, step) = (tender(quality: :locked), each(5, 1000))
   expect ranking.find_transfer("a", 1, "price", "quality", step) is :already_there
   expect ranking.find_transfer("b", 1, "price", "quality", step) is :locked
+  expect tender().transfers("a", 1, step).map(option => option.outcome is :already_there)
+    == List.filled(6, true)
+  expect tender().smallest_transfer("a", 1, step) is :already_there
+  expect tender(:locked, :locked).smallest_transfer("b", 1, step) is :locked
 }
 
 test "a step below 1 is refused, even for an item that's already there" {
   (item, step) = (each("a", "b"), each(0, -5))
   expect tender().find_transfer(item, 1, "price", "quality", step) fails :step_too_small(given)
     and given == step
+  expect tender().transfers(item, 1, step) fails :step_too_small(given) and given == step
+  expect tender().smallest_transfer(item, 1, step) fails :step_too_small(given) and given == step
+}
+
+test "a step below 1 is refused, even with no giver and taker to try" {
+  ranking = Ranking.new(
+    [Criterion { name: "x", weight: 5 }],
+    [Item { name: "a", attributes: [9] }, Item { name: "b", attributes: [1] }],
+  )
+
+  item = each("a", "b")
+  expect ranking.transfers(item, 1, 0) fails :step_too_small(0)
+  expect ranking.smallest_transfer(item, 1, 0) fails :step_too_small(0)
 }
 
 test "every other refusal comes before the step's" {
@@ -93,9 +150,16 @@ test "every other refusal comes before the step's" {
   expect ranking.find_transfer(item, 1, "price", "size", 0) fails :unknown_criterion("size")
   expect ranking.find_transfer(item, 1, "price", "price", 0) fails :same_criterion("price")
   expect ranking.find_transfer(item, 0, "price", "quality", 0) fails :no_such_position(0)
+  expect ranking.transfers("z", 0, 0) fails :unknown_item("z")
+  expect ranking.transfers(item, 0, 0) fails :no_such_position(0)
+  expect ranking.smallest_transfer("z", 0, 0) fails :unknown_item("z")
+  expect ranking.smallest_transfer(item, 0, 0) fails :no_such_position(0)
 }
 
 type Extra = Int where 0 <= it <= 8
+
+// A World's largest weight, with the largest Extra.
+const heaviest_weight = 12
 
 // A World's own weights are too small to hold many steps.
 fn heavier(world: World, extra: [Extra; 3]) -> Model {
@@ -116,6 +180,34 @@ test "each answer is the one that trying every multiple finds" (world: World, ex
             == model.find_transfer(at, wanted, giver, taker, step)
         }
       }
+    }
+  }
+}
+
+test "the list and the smallest go by the model's rounded points" (
+  world: World,
+  extra: [Extra; 3],
+) {
+  (model, step) = (heavier(world, extra), each(2, 3))
+  ranking = model.ranking()
+  for at, item in model.items {
+    for wanted in 1..model.position(at) {
+      all = model.pairs().map(((giver, taker)) => TransferOption {
+        giver: model.criteria[giver].name,
+        taker: model.criteria[taker].name,
+        outcome: model.find_transfer(at, wanted, giver, taker, step),
+      })
+
+      helpful = List
+        .filled_by(heaviest_weight + 1, points => points)
+        .flat_map(
+          points => all.filter(each => each.outcome is :transfer(found) and found.points == points)
+        )
+      expected = helpful
+        + all.filter(each => each.outcome is :impossible)
+        + all.filter(each => each.outcome is :locked)
+      expect ranking.transfers(item.name, wanted, step) == expected
+      expect ranking.smallest_transfer(item.name, wanted, step) == expected[0].outcome
     }
   }
 }
