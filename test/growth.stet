@@ -31,6 +31,7 @@ type Call =
   | with_value
   | with_transfer
   | find_transfer
+  | find_transfer_in_fives
   | transfers
   | smallest_transfer
   | transfer_rank_map
@@ -73,6 +74,7 @@ fn Call.make(self, ranking: Ranking, item: Str) {
     :with_value => _ = ranking.with_value(:weight("c0"), 1)
     :with_transfer => _ = ranking.with_transfer(giver, "c0", 1)
     :find_transfer => _ = ranking.find_transfer(item, 1, giver, "c0")
+    :find_transfer_in_fives => _ = ranking.find_transfer(item, 1, giver, "c0", step: 5)
     :transfers => _ = ranking.transfers(item, 1)
     :smallest_transfer => _ = ranking.smallest_transfer(item, 1)
     :transfer_rank_map => _ = ranking.transfer_rank_map(item, giver, "c0")

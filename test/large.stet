@@ -70,15 +70,23 @@ fn check_range(ranking: Ranking, range: whyrank.WinnerRange) {
   }
 }
 
-fn check_transfer(ranking: Ranking, item: Str, wanted: Int, transfer: whyrank.Transfer) {
+// The weights hold so many steps that trying each in turn would never end.
+fn check_smallest_transfer(ranking: Ranking, item: Str, wanted: Int, step: Int) {
+  Console.print("with a step of {step}")
+  :transfer(transfer) = timed(
+    "smallest_transfer",
+    () => ranking.smallest_transfer(item, wanted, step),
+  ) else panic("no transfer works")
+  ensure(transfer.points % step == 0, "the step of {transfer}")
+
   (giver, taker) = (transfer.giver.criterion, transfer.taker.criterion)
-  outcome = timed("find_transfer", () => ranking.find_transfer(item, wanted, giver, taker))
+  outcome = timed("find_transfer", () => ranking.find_transfer(item, wanted, giver, taker, step))
   ensure(outcome == :transfer(transfer), "the transfer for one giver and taker")
 
   changed = timed("with_transfer", () => ranking.with_transfer(giver, taker, transfer.points))
   position = changed.position(item)
   ensure(position == transfer.position and position <= wanted, "{transfer}")
-  one_less = ranking.with_transfer(giver, taker, transfer.points - 1)
+  one_less = ranking.with_transfer(giver, taker, transfer.points - step)
   ensure(one_less.position(item) > wanted, "less than {transfer}")
 
   weight = Fraction(transfer.taker.to)
@@ -120,9 +128,7 @@ fn main() {
     if adjustment.outcome is :change(change) { check_change(ranking, item, wanted, change) }
   }
 
-  :transfer(transfer) = timed("smallest_transfer", () => ranking.smallest_transfer(item, wanted))
-    else panic("no transfer works")
-  check_transfer(ranking, item, wanted, transfer)
+  for step in [1, 1000] { check_smallest_transfer(ranking, item, wanted, step) }
 
   few = random_ranking(items_to_cross)
   crossings = timed("crossings", () => few.crossings("c0"))
