@@ -48,15 +48,47 @@ pub fn nearest(leads: [Lead], limits: Interval, start: Int, room: Int) -> Found?
 // be ahead by then. So this searches over the number of steps.
 pub fn first_in_steps(leads: [Lead], limits: Interval, start: Int, step: Int, room: Int) -> Found? {
   proved require 0 <= start <= limits.low and step >= 1
+  claim if result is some(found) {
+    limits.has(found.value)
+      and is_multiple(found.value - start, step)
+      and found.ahead == ahead_at(leads, found.value)
+      and found.ahead <= room
+  }
+
+  claim every value: Int {
+    if limits.has(value) and is_multiple(value - start, step) and ahead_at(leads, value) <= room {
+      result is some(found) and found.value <= value
+    }
+  }
 
   counts = try limits.in_steps(start, step)
   var intervals = List<Interval>()
-  for lead in leads {
+  for at, lead in leads {
+    invariant every count: Int {
+      if counts.has(count) {
+        holding(intervals, count) == ahead_at(leads[..at], start + count * step)
+      }
+    }
+
     values = lead.positive_within(limits) else continue
     if values.in_steps(start, step) is some(interval) { intervals.push(interval) }
   }
 
-  found = try nearest_with_room(intervals, counts, 0, room)
+  fewest = nearest_with_room(intervals, counts, 0, room)
+
+  // Each value that works is some number of steps, which the search has covered.
+  prove every value: Int {
+    if limits.has(value) and is_multiple(value - start, step) and ahead_at(leads, value) <= room {
+      fewest is some(found) and start + found.value * step <= value
+    }
+  } by {
+    count = (value - start) / step
+    prove value == start + count * step
+    prove counts.has(count) and holding(intervals, count) <= room
+    if fewest is some(found) { mul_monotonic(found.value, count, step) }
+  }
+
+  found = try fewest
   Found { ..found, value: start + found.value * step }
 }
 
@@ -118,6 +150,9 @@ pub fn Interval.has(self, value: Int) -> Bool { @low <= value <= @high }
 // Returns the numbers of steps from `start` that land in this interval, or none if they all miss.
 fn Interval.in_steps(self, start: Int, step: Int) -> Interval? {
   proved require 0 <= start <= @low and step >= 1
+  claim every count: Int {
+    (result is some(counts) and counts.has(count)) == (@low <= start + count * step <= @high)
+  }
 
   (low, high) = ((@low - start).ceil_div(step), (@high - start) / step)
   if low <= high { Interval { low, high } } else { none }

@@ -27,72 +27,86 @@ pub proof fn a_transfer_breaks_no_rule(ranking: Ranking, giver: Str, taker: Str,
   }
 }
 
-// A suggested transfer can be made, and that puts the item where it said.
+// A suggested transfer is a multiple of the step. It can be made, and that puts the item where it
+// said.
 pub proof fn a_found_transfer_works(
   ranking: Ranking,
   item: Str,
   wanted: Int,
   giver: Str,
   taker: Str,
+  step: Int,
 ) {
-  claim if ranking.find_transfer(item, wanted, giver, taker) returns :transfer(found) {
+  claim if ranking.find_transfer(item, wanted, giver, taker, step) returns :transfer(found) {
     found.position <= wanted
+      and found.points % step == 0
       and ranking.with_transfer(giver, taker, found.points) returns changed
       and changed.position(item) == found.position
   }
 
-  if ranking.find_transfer(item, wanted, giver, taker) returns :transfer(found) {
+  if ranking.find_transfer(item, wanted, giver, taker, step) returns :transfer(found) {
     transfer_prediction_holds(ranking, item, giver, taker, found.points)
   }
 }
 
-pub proof fn each_listed_transfer_works(ranking: Ranking, item: Str, wanted: Int, at: Size) {
-  claim if ranking.transfers(item, wanted) returns all
+pub proof fn each_listed_transfer_works(
+  ranking: Ranking,
+  item: Str,
+  wanted: Int,
+  step: Int,
+  at: Size,
+) {
+  claim if ranking.transfers(item, wanted, step) returns all
       and at < all.size
       and all[at].outcome is :transfer(found) {
     found.position <= wanted
+      and found.points % step == 0
       and ranking.with_transfer(all[at].giver, all[at].taker, found.points) returns changed
       and changed.position(item) == found.position
   }
 
-  if ranking.transfers(item, wanted) returns all
+  if ranking.transfers(item, wanted, step) returns all
       and at < all.size
       and all[at].outcome is :transfer(found) {
     transfer_prediction_holds(ranking, item, all[at].giver, all[at].taker, found.points)
   }
 }
 
-pub proof fn the_smallest_transfer_works(ranking: Ranking, item: Str, wanted: Int) {
-  claim if ranking.smallest_transfer(item, wanted) returns :transfer(found) {
+pub proof fn the_smallest_transfer_works(ranking: Ranking, item: Str, wanted: Int, step: Int) {
+  claim if ranking.smallest_transfer(item, wanted, step) returns :transfer(found) {
     (giver, taker) = (found.giver.criterion, found.taker.criterion)
     found.position <= wanted
+      and found.points % step == 0
       and ranking.with_transfer(giver, taker, found.points) returns changed
       and changed.position(item) == found.position
   }
 
-  if ranking.smallest_transfer(item, wanted) returns :transfer(found) {
+  if ranking.smallest_transfer(item, wanted, step) returns :transfer(found) {
     (giver, taker) = (found.giver.criterion, found.taker.criterion)
     transfer_prediction_holds(ranking, item, giver, taker, found.points)
   }
 }
 
-// If a caller finds a transfer that works by themselves, then they weren't told that it was locked
-// or impossible, and weren't told to move more points.
+// If a caller finds a multiple of the step that works by themselves, then they weren't told that it
+// was locked or impossible, and weren't told to move more points.
 pub proof fn no_smaller_transfer_is_missed(
   ranking: Ranking,
   item: Str,
   wanted: Int,
   giver: Str,
   taker: Str,
+  step: Int,
   points: Int,
 ) {
   claim if ranking.with_transfer(giver, taker, points) returns changed
+      and step >= 1
+      and points % step == 0
       and changed.position(item) returns position
       and position <= wanted
       and ranking.position(item) > wanted {
-    (ranking.find_transfer(item, wanted, giver, taker) returns :transfer(found)
+    (ranking.find_transfer(item, wanted, giver, taker, step) returns :transfer(found)
         and found.points <= points)
-      and ranking.smallest_transfer(item, wanted) returns :transfer(smallest)
+      and ranking.smallest_transfer(item, wanted, step) returns :transfer(smallest)
       and smallest.points <= points
   }
 
