@@ -83,9 +83,7 @@ pub fn first_in_steps(leads: [Lead], limits: Interval, start: Int, step: Int, ro
     }
   } by {
     count = (value - start) / step
-    prove value == start + count * step
     prove counts.has(count) and holding(intervals, count) <= room
-    if fewest is some(found) { mul_monotonic(found.value, count, step) }
   }
 
   found = try fewest
