@@ -88,9 +88,9 @@ If the weights have to keep their total, as in a tender, use a *transfer*: a who
 
 | Call | What it returns |
 |-|-|
-| `find_transfer(item, wanted, giver, taker)` | The `:transfer` of fewest points, or `:already_there`, `:locked` (if either weight is) or `:impossible` |
-| `transfers(item, wanted)` | That outcome for every giver and taker: fewest points first, then the impossible, then the locked |
-| `smallest_transfer(item, wanted)` | The first of those. With one criterion, `:impossible` or `:already_there` |
+| `find_transfer(item, wanted, giver, taker, step = 1)` | The `:transfer` of fewest points, or `:already_there`, `:locked` (if either weight is) or `:impossible` |
+| `transfers(item, wanted, step = 1)` | That outcome for every giver and taker: fewest points first, then the impossible, then the locked |
+| `smallest_transfer(item, wanted, step = 1)` | The first of those. With one criterion, `:impossible` or `:already_there` |
 | `with_transfer(giver, taker, points)` | A new ranking with the transfer made, if it's allowed |
 | `transfer_rank_map(item, giver, taker)` | The item's position as the taker's weight runs from 0 to the sum of the two, while the giver has the rest |
 | `transfer_winner_range(giver, taker)` | The winner, and the taker's weights in that range over which it holds |
@@ -106,10 +106,16 @@ Neither weight may be locked, and each has to end within its limits, at 0 or mor
 an Int. The two change at once, so the only weight above 0 may give away all of its points. The map
 and the range pay no regard to locks or limits.
 
+**For round numbers,** give a `step` of 1 or more, as in `smallest_transfer("b", 1, step: 5)`. Only
+multiples of the step are then suggested, so a transfer of 11 points becomes one of 15, and the list
+goes by those points. The weights themselves needn't be multiples. If 15 isn't allowed, or would let
+another rival past, you get the least multiple that's allowed and works, or `:impossible` if there's
+none.
+
 ### Speed
 The time that a call takes grows in step with the number of criteria, and as n log n for n items,
-however large the numbers are. But `crossings` looks at every pair of items, and `transfers` and
-`smallest_transfer` take time and memory for every pair of criteria.
+however large the numbers are, and whatever a transfer's step. But `crossings` looks at every pair
+of items, and `transfers` and `smallest_transfer` take time and memory for every pair of criteria.
 
 With a million items and ten criteria, `explain` and `rank_map` took about 1 second, `adjustments`
 about 7, `find_transfer` 0.5, `transfer_rank_map` 2.5 and `smallest_transfer` about 40. `crossings`
@@ -157,15 +163,16 @@ took half a second for a thousand items. With three items and a thousand criteri
   the total, changes nothing else, and never breaks a lock or a limit. A weight is still above 0.
 - It accepts a transfer from `find_transfer`, `transfers` or `smallest_transfer`, and the item then
   has the position that the transfer named, which is the wanted one or better. The transfer gives
-  both weights truly, before and after.
-- No allowed transfer of fewer points works for that giver and taker. For `smallest_transfer`, nor
-  does one for any other.
+  both weights truly, before and after, and its points are a multiple of the step.
+- No smaller multiple of the step is allowed and works for that giver and taker. For
+  `smallest_transfer`, that goes for every giver and taker.
+- Leaving the step out gives the same answer as a step of 1.
 - `find_transfer` says `:already_there` exactly when the item is. Otherwise it says `:locked` exactly
-  when either weight is, and `:impossible` only when no allowed transfer works. `transfers` gives one
-  such answer for each giver and taker.
+  when either weight is, and `:impossible` only when no allowed multiple of the step works.
+  `transfers` gives one such answer for each giver and taker.
 - `smallest_transfer` says `:already_there` exactly when the item is. Otherwise it says `:locked`
   exactly when there are two criteria or more, and every pair has a locked weight. It says
-  `:impossible` only when no allowed transfer works.
+  `:impossible` only when no allowed multiple of the step works.
 - Each fraction from 0 to the sum is in exactly one stretch of a `transfer_rank_map`, which has the
   item's true position there, and no other fraction is in any. The stretches are in order, none is
   empty, and neighbors have different positions. If you make a transfer, the item has the position
@@ -175,8 +182,8 @@ took half a second for a thousand items. With three items and a thousand criteri
 
 **Valid calls get an answer**
 - `Ranking.new` refuses exactly the input that NOTES.md lists. The calls in the tables fail only for
-  an unknown name, a wanted position below 1, one criterion as both giver and taker, or a change or
-  transfer that isn't allowed.
+  an unknown name, a wanted position or a step below 1, one criterion as both giver and taker, or a
+  change or transfer that isn't allowed.
 - All of those calls end. None overflows, indexes out of range or reaches a `panic` line.
 
 ### Where the proofs stop
