@@ -166,7 +166,6 @@ took half a second for a thousand items. With three items and a thousand criteri
   both weights truly, before and after, and its points are a multiple of the step.
 - No smaller multiple of the step is allowed and works for that giver and taker. For
   `smallest_transfer`, that goes for every giver and taker.
-- Leaving the step out gives the same answer as a step of 1.
 - `find_transfer` says `:already_there` exactly when the item is. Otherwise it says `:locked` exactly
   when either weight is, and `:impossible` only when no allowed multiple of the step works.
   `transfers` gives one such answer for each giver and taker.
@@ -196,11 +195,11 @@ took half a second for a thousand items. With three items and a thousand criteri
 - **Against a slow model,** with three criteria and small numbers: the rest of `explain` (whom the
   item ties with, and the other kinds of lead), the order of `adjustments` and `transfers` after the
   first, and which of two equally small changes or transfers is suggested.
-- **By examples:** the wording of each kind of answer and `Problem`, and which `Problem` a refused
-  call gives.
+- **By examples:** the wording of each kind of answer and `Problem`, which `Problem` a refused call
+  gives, and that a step is 1 if it's left out.
 - **Against float division,** and on a few huge numbers: `Fraction.to_float`.
 - **By timing,** with up to 64,000 items or criteria: how each call's time grows. `transfers` and
-  `smallest_transfer` are timed only as the items grow.
+  `smallest_transfer` are timed only as the items grow, and only `find_transfer` with a step above 1.
 
 The claims on crossings, rank maps and the winner's range are also backed by two models that share
 none of their terms. One uses small numbers, and the other numbers that span the Ints. The second

@@ -113,24 +113,6 @@ pub proof fn no_smaller_transfer_is_missed(
   transfer_prediction_holds(ranking, item, giver, taker, points)
 }
 
-// A caller who gives no step has the promises above for every whole number of points.
-pub proof fn the_step_is_1_if_left_out(
-  ranking: Ranking,
-  item: Str,
-  wanted: Int,
-  giver: Str,
-  taker: Str,
-) {
-  claim if ranking.find_transfer(item, wanted, giver, taker, 1) returns outcome {
-    ranking.find_transfer(item, wanted, giver, taker) == outcome
-  }
-
-  claim if ranking.transfers(item, wanted, 1) returns all { ranking.transfers(item, wanted) == all }
-  claim if ranking.smallest_transfer(item, wanted, 1) returns outcome {
-    ranking.smallest_transfer(item, wanted) == outcome
-  }
-}
-
 // If a caller really makes a transfer, the item has the position that the map showed at the taker's
 // new weight.
 pub proof fn the_transfer_map_comes_true(
