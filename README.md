@@ -127,18 +127,19 @@ took half a second for a thousand items. With three items and a thousand criteri
 - `position` is 1 plus the number of rivals that are ahead, by exact scores and the rule for ties.
   `standings` lists each item once, best first, with that position and its exact score.
 - `leaders_over` returns exactly the rivals that are better on every criterion.
-- `explain` gives the true position and score, and each criterion's share of that. It lists exactly
-  the rivals that are ahead, best first. Each has its true margin and gap on each criterion, and is
-  said to lead on every criterion exactly when it does.
+- `explain` gives the true position and score, and each criterion's share of the score. It lists
+  exactly the rivals that are ahead, best first, and how far ahead each is, in all and on each
+  criterion. A rival is said to lead on every criterion exactly when it does.
 
 **Suggestions**
 - `with_value` accepts a change from `adjust`, `adjustments` or `smallest_change`, and the item then
   has the position that the change named, which is the wanted one or better.
 - No smaller allowed change to that setting works. For `smallest_change`, nor does a smaller one to
-  any weight or to any of the item's own attributes.
-- `adjust` says `:impossible` only when no allowed Int works, `:locked` only of a locked setting,
-  and `:already_there` exactly when the item is. `adjustments` gives one such answer for each weight
-  and each of the item's attributes.
+  any weight or to any of the item's own attributes. A change's size is the plain difference between
+  the old number and the new, whatever their units.
+- `adjust` says `:impossible` only when no allowed Int works, though a fraction might. It says
+  `:locked` only of a locked setting, and `:already_there` exactly when the item is. `adjustments`
+  gives one such answer for each weight and each of the item's attributes.
 - For an item that isn't already there, `smallest_change` says `:locked` exactly when all of those
   settings are, and `:impossible` exactly when some aren't and none of them can do it.
 - `with_value` changes only the number that you name, and never one that's locked, or to a value
@@ -146,10 +147,10 @@ took half a second for a thousand items. With three items and a thousand criteri
 - If any weight is above 0, one still is after any change that's suggested or made.
 
 **As one weight varies,** over every fraction from 0 upward, including those at which items tie
-- `crossings` has each pair whose order changes once, and no other, in order of weight. That
-  includes two that share a position at 0 and then part. The two tie at the crossing, `falling`
-  scores more below it, and `rising` above it. `crossings_of` has exactly those that the item takes
-  part in.
+- `crossings` lists exactly the pairs of items that trade places, each once, in order of weight. That
+  includes two that share a position at 0 and then part. The two tie at the crossing. The `falling`
+  item scores more below it, and the `rising` one above it. `crossings_of` lists exactly those that
+  the item takes part in.
 - Each weight is in exactly one stretch of a `rank_map`, which has the item's true position there.
   The stretches are in order, none is empty, and neighbors have different positions. If you set the
   weight by `with_value`, the item has the position that the map showed.
@@ -160,22 +161,23 @@ took half a second for a thousand items. With three items and a thousand criteri
 
 **Transfers**
 - `with_transfer` accepts exactly the transfers that are allowed. It moves just those points, keeps
-  the total, changes nothing else, and never breaks a lock or a limit. A weight is still above 0.
-- It accepts a transfer from `find_transfer`, `transfers` or `smallest_transfer`, and the item then
-  has the position that the transfer named, which is the wanted one or better. The transfer gives
-  both weights truly, before and after, and its points are a multiple of the step.
-- No smaller multiple of the step is allowed and works for that giver and taker. For
-  `smallest_transfer`, that goes for every giver and taker.
+  the total, changes nothing else, and never breaks a lock or a limit. At least one weight is above 0
+  afterward.
+- `with_transfer` accepts a transfer from `find_transfer`, `transfers` or `smallest_transfer`, and the
+  item then has the position that the transfer named, which is the wanted one or better. The transfer
+  shows the right weights, before and after, and its points are a multiple of the step.
+- No smaller allowed multiple of the step works for that giver and taker. For `smallest_transfer`,
+  none works for any giver and taker.
 - `find_transfer` says `:already_there` exactly when the item is. Otherwise it says `:locked` exactly
   when either weight is, and `:impossible` only when no allowed multiple of the step works.
   `transfers` gives one such answer for each giver and taker.
 - `smallest_transfer` says `:already_there` exactly when the item is. Otherwise it says `:locked`
   exactly when there are two criteria or more, and every pair has a locked weight. It says
   `:impossible` only when no allowed multiple of the step works.
-- Each fraction from 0 to the sum is in exactly one stretch of a `transfer_rank_map`, which has the
-  item's true position there, and no other fraction is in any. The stretches are in order, none is
-  empty, and neighbors have different positions. If you make a transfer, the item has the position
-  that the map showed.
+- A `transfer_rank_map` covers every fraction from 0 to the sum of the two weights, and no other. Each
+  is in exactly one stretch, which has the item's true position when the taker has that weight. The
+  stretches are in order, none is empty, and neighbors have different positions. If you make a
+  transfer, the item has the position that the map showed.
 - `transfer_winner_range` has the same winner as `winner_range`, and exactly the fractions from 0 to
   the sum at which that has position 1.
 
@@ -186,6 +188,10 @@ took half a second for a thousand items. With three items and a thousand criteri
 - All of those calls end. None overflows, indexes out of range or reaches a `panic` line.
 
 ### Where the proofs stop
+- They pass for the package on its own, but not all of them pass in a program that imports it. For
+  now `stet add` reports an unproved overflow, and **`stet release` fails if your program asks for a
+  suggested transfer, or for a transfer's map or range.** `stet run` and `stet build` work. See
+  REVIEWS.md.
 - They rely on the claims of Stet's own libraries, some of which are assumed and not proved.
 - They don't cover running out of memory, or out of stack in `big`, whose multiplication and
   division are recursive. They say nothing about how long a call takes.
@@ -199,8 +205,9 @@ took half a second for a thousand items. With three items and a thousand criteri
   gives, and that a step is 1 if it's left out.
 - **Against float division,** and on a few huge numbers: `Fraction.to_float`.
 - **By timing,** with up to 64,000 items or criteria: how each call's time grows. `transfers` and
-  `smallest_transfer` are timed only as the items grow, and only `find_transfer` with a step above 1.
+  `smallest_transfer` are timed only as the items grow. A step above 1 is timed only for
+  `find_transfer`.
 
-The claims on crossings, rank maps and the winner's range are also backed by two models that share
-none of their terms. One uses small numbers, and the other numbers that span the Ints. The second
-also checks a giver and taker's map and range, on both kinds of number.
+Besides being proved, crossings, rank maps and winners' ranges are tested against models that work
+out every score afresh, both on small numbers and on numbers that span the Ints. That includes the
+map and range for a giver and taker.
