@@ -1,0 +1,99 @@
+#!/usr/bin/env bash
+# Adds the package to a new project, as README.md says, and releases and runs programs that import
+# it. A caller's release proves the package's claims again, without proofs/found/ and for just the
+# code that it reaches, so it can fail where the package's own passes.
+#
+# With no argument it tries every caller. With one, it tries those whose names contain it.
+set -u
+
+package=$(cd "$(dirname "$0")/.." && pwd)
+only=${1:-}
+scratch=$(mktemp -d)
+trap 'rm -rf "$scratch"' EXIT
+log=$scratch/log
+failures=0
+
+# Runs a command, and shows what it printed only if it fails.
+check() {
+  local name=$1 start=$SECONDS
+  shift
+  if "$@" >"$log" 2>&1; then
+    echo "ok: $name ($((SECONDS - start)) s)"
+  else
+    echo "FAILED: $name"
+    sed 's/^/  /' "$log"
+    failures=$((failures + 1))
+  fi
+}
+
+is_added() {
+  local report status
+  report=$(stet add "$package" local/whyrank 2>&1)
+  status=$?
+  echo "$report"
+  [ $status = 0 ] && ! grep -qiE "unproved|not proved|isn't .*proved|not ready" <<<"$report"
+}
+
+# Without --fresh, a proof that was found for one caller could be used for the next.
+is_released() {
+  local program=$1 expected=$2
+  rm -rf out proofs
+  echo "$program" >src/main.stet
+  stet release --fresh -o out/caller && out/caller >out/printed && diff - out/printed <<<"$expected"
+}
+
+# Takes the caller's name, its source and what it should print.
+try_caller() {
+  if [[ $1 == *"$only"* ]]; then check "$1" is_released "$2" "$3"; fi
+}
+
+# Prints a program that runs these statements on a small ranking.
+asking() {
+  cat <<END
+import local/whyrank { Criterion, Item, Ranking }
+
+fn main() {
+  criteria = [Criterion { name: "x", weight: 8 }, Criterion { name: "y", weight: 2 }]
+  items = [Item { name: "a", attributes: [10, 0] }, Item { name: "b", attributes: [5, 5] }]
+  ranking = Ranking.new(criteria, items)
+$(printf '  %s\n' "$@")
+}
+END
+}
+
+# Takes a language and a number, counting from 1, and prints that block of README.md.
+readme_block() {
+  awk -v opening='```'"$1" -v wanted="$2" '
+    /^```/ { is_inside = $0 == opening && ++count == wanted; next }
+    is_inside
+  ' "$package/README.md"
+}
+
+cd "$scratch" && stet new caller tool empty >"$log" 2>&1 && cd caller || exit 1
+check "adding the package" is_added
+
+try_caller "the smallest transfer" \
+  "$(asking 'Console.print("{ranking.smallest_transfer("b", 1)}")')" \
+  "move 4 from x (8 to 4) to y (2 to 6), to be number 1"
+
+try_caller "the smallest transfer, with a step" \
+  "$(asking 'Console.print("{ranking.smallest_transfer("b", 1, step: 5)}")')" \
+  "move 5 from x (8 to 3) to y (2 to 7), to be number 1"
+
+try_caller "a transfer's map and range" \
+  "$(asking \
+    'for stretch in ranking.transfer_rank_map("b", "x", "y") { Console.print("{stretch}") }' \
+    'if ranking.transfer_winner_range("x", "y") is some(range) { Console.print("{range}") }')" \
+  "number 2 if the weight is at least 0 and at most 5
+number 1 if the weight is above 5 and at most 10
+a wins if the weight is at least 0 and at most 5"
+
+# The second example goes at the end of the first one's `main`.
+try_caller "README.md's first two examples" \
+  "$(readme_block stet 1 | sed '$d'; readme_block stet 2 | sed 's/^/  /'; echo '}')" \
+  "$(readme_block text 1)
+move 2 from space (3 to 1) to light (2 to 4), to be number 1
+Loft is now number 1"
+
+echo "$failures failed"
+[ $failures = 0 ]
