@@ -69,16 +69,51 @@ readme_block() {
   ' "$package/README.md"
 }
 
+# Takes the start of a declaration, and some code that should call each function declared that way.
+names_each() {
+  local name
+  for name in $(sed -n "s/^$1\([a-z_]*\)(.*/\1/p" "$package/whyrank.stet" "$package"/src/*.stet); do
+    grep -q "\b$name(" <<<"$2" || { echo "nothing calls $name"; return 1; }
+  done
+}
+
 cd "$scratch" && stet new caller tool empty >"$log" 2>&1 && cd caller || exit 1
 check "adding the package" is_added
 
-try_caller "the smallest transfer" \
-  "$(asking 'Console.print("{ranking.smallest_transfer("b", 1)}")')" \
-  "move 4 from x (8 to 4) to y (2 to 6), to be number 1"
+# Each request, and then what it prints.
+requests=(
+  'position("b")' '2'
+  'standings()[0].score' '80'
+  'explain("b").ahead[0]' 'a is ahead by 30 (x +40, y -10)'
+  'leaders_over("b").size' '0'
+  'crossings("y")[0]' 'b passes a at 8'
+  'crossings_of("b", "y")[0]' 'b passes a at 8'
+  'rank_map("b", "y")[1]' 'number 1 if the weight is above 8'
+  'winner_range("y")?.winner else ""' 'a'
+  'adjust("b", 1, :weight("y"))' 'raise the weight of y from 2 to 9, to be number 1'
+  'adjustments("b", 1)[0]' "raise b's x from 5 to 9, to be number 1"
+  'smallest_change("b", 1)' "raise b's x from 5 to 9, to be number 1"
+  'with_value(:weight("y"), 9).criteria[1].weight' '9'
+  'find_transfer("b", 1, "y", "x")' 'no allowed transfer works'
+  'find_transfer("b", 1, "x", "y", step: 9)' 'no allowed transfer works'
+  'transfers("b", 1)[1]' 'y to x: no allowed transfer works'
+  'transfers("b", 1, step: 5)[0]' 'move 5 from x (8 to 3) to y (2 to 7), to be number 1'
+  'smallest_transfer("b", 1)' 'move 4 from x (8 to 4) to y (2 to 6), to be number 1'
+  'smallest_transfer("b", 1, step: 5)' 'move 5 from x (8 to 3) to y (2 to 7), to be number 1'
+  'with_transfer("x", "y", 4).criteria[1].weight' '6'
+  'transfer_rank_map("b", "x", "y")[1]' 'number 1 if the weight is above 5 and at most 10'
+  'transfer_winner_range("x", "y")?.winner else ""' 'a'
+)
+check "no request is left out" names_each 'pub fn Ranking\.' "new( ${requests[*]}"
 
-try_caller "the smallest transfer, with a step" \
-  "$(asking 'Console.print("{ranking.smallest_transfer("b", 1, step: 5)}")')" \
-  "move 5 from x (8 to 3) to y (2 to 7), to be number 1"
+statements=() answers=()
+for ((at = 0; at < ${#requests[@]}; at += 2)); do
+  statement="Console.print(\"{ranking.${requests[at]}}\")" answer=${requests[at + 1]}
+  try_caller "just ${requests[at]}" "$(asking "$statement")" "$answer"
+  statements+=("$statement") answers+=("$answer")
+done
+
+try_caller "every request" "$(asking "${statements[@]}")" "$(printf '%s\n' "${answers[@]}")"
 
 try_caller "a transfer's map and range" \
   "$(asking \
