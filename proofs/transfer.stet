@@ -74,6 +74,12 @@ proof fn cutting_stays_tidy(before: [Stretch], after: [Stretch], last: Int, end:
   claim is_tidy_up_to(after, end)
 }
 
+proof fn positions_split(map: [Stretch], at: Int, weight: Ratio) {
+  require 0 <= at <= map.size
+  claim positions_at(map, weight)
+    == positions_at(map[..at], weight) + positions_at(map[at..], weight)
+}
+
 proof fn cutting_keeps_the_rest(
   before: [Stretch],
   after: [Stretch],
@@ -90,6 +96,7 @@ proof fn cutting_keeps_the_rest(
   stretches_keep_to_their_side(before, last, end, weight)
   last_adds_its_position(after, weight)
   last_adds_its_position(before[..last + 1], weight)
-  prove positions_at(before, weight)
-    == positions_at(before[..last + 1], weight) + positions_at(before[last + 1..], weight)
+
+  // Without the lemma, this takes a longer search than a caller's release allows.
+  positions_split(before, last + 1, weight)
 }

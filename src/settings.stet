@@ -174,20 +174,25 @@ fn Ranking.score_lines(self, slot: Slot) -> List<ScoreLine> {
     line.slope == @exact_slope(slot, item) and line.intercept.value() == @score_if(slot, 0, item)
   }
 
-  prove every item in @items {
-    -(1 << 189) < exact_score(@criteria, item.attributes) < 1 << 189
-  } by {
-    score_is_bounded(@criteria, item.attributes)
-  }
-
   List.filled_by(@items.size, item => {
     slope = match slot {
       :weight(column) => @criteria[column].merit(@items[item].attributes[column])
       :attribute(owner, column) => if owner == item { @criteria[column].points(1) } else { 0 }
     }
 
-    ScoreLine { intercept: @scores[item].sub(Integer.from_i128(slope * @current(slot))), slope }
+    ScoreLine { intercept: @score_without(item, slope * @current(slot)), slope }
   })
+}
+
+// Returns a line's intercept. Its limit is proved here, since in the closures that make the lines,
+// that takes a longer search than a caller's release allows.
+fn Ranking.score_without(self, item: Size, share: i128) -> Integer {
+  proved require item < @items.size
+  claim result.value() == exact_score(@criteria, @items[item].attributes) - share
+  claim -(1 << 190) < result.value() < 1 << 190
+
+  proof score_is_bounded(@criteria, @items[item].attributes)
+  @scores[item].sub(Integer.from_i128(share))
 }
 
 // Returns the least and greatest values that a slot may be given, or none if it's locked. If it

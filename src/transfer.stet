@@ -100,16 +100,10 @@ fn Ranking.transfer_lines(self, pair: Pair) -> List<ScoreLine> {
   proved require @is_pair(pair)
   claim @has_transfer_lines(result, pair)
 
-  prove every item in @items {
-    -(1 << 189) < exact_score(@criteria, item.attributes) < 1 << 189
-  } by {
-    score_is_bounded(@criteria, item.attributes)
-  }
-
   (giver, taker) = (@criteria[pair.giver], @criteria[pair.taker])
   List.filled_by(@items.size, item => {
     attributes = @items[item].attributes
     slope = taker.merit(attributes[pair.taker]) - giver.merit(attributes[pair.giver])
-    ScoreLine { intercept: @scores[item].sub(Integer.from_i128(slope * taker.weight)), slope }
+    ScoreLine { intercept: @score_without(item, slope * taker.weight), slope }
   })
 }
