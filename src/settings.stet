@@ -10,6 +10,8 @@ type Slot = weight(Size) | attribute(Size, Size)
 // As one setting varies, an item's score is `intercept + slope * value`.
 type ScoreLine { intercept: Integer, slope: i128 }
   claim -(1 << 190) < @intercept.value() < 1 << 190
+  // So the difference between two slopes fits in an i128.
+  claim -(1 << 64) <= @slope <= 1 << 64
 
 // Returns a ranking in which one setting has a new value. This is how a suggestion is applied.
 pub fn Ranking.with_value(self, setting: Setting, value: Int) -> Ranking fails Problem {
