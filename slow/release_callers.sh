@@ -61,6 +61,11 @@ $(printf '  %s\n' "$@")
 END
 }
 
+# Prints a program from slow/callers/, with the import that another project would use.
+from_file() {
+  sed 's|^import whyrank|import local/whyrank|' "$package/slow/callers/$1.stet"
+}
+
 # Takes a language and a number, counting from 1, and prints that block of README.md.
 readme_block() {
   awk -v opening='```'"$1" -v wanted="$2" '
@@ -129,6 +134,9 @@ try_caller "README.md's first two examples" \
   "$(readme_block text 1)
 move 2 from space (3 to 1) to light (2 to 4), to be number 1
 Loft is now number 1"
+
+try_caller "citing the smallest change" "$(from_file lifted_by_change)" 1
+try_caller "citing the smallest transfer" "$(from_file lifted_by_transfer)" 1
 
 echo "$failures failed"
 [ $failures = 0 ]
