@@ -76,8 +76,9 @@ readme_block() {
 
 # Takes the start of a declaration, and some code that should call each function declared that way.
 names_each() {
-  local name
-  for name in $(sed -n "s/^$1\([a-z_]*\)(.*/\1/p" "$package/whyrank.stet" "$package"/src/*.stet); do
+  local name parts
+  mapfile -t parts < <(grep -l '^part of whyrank' "$package"/{src,proofs}/*.stet)
+  for name in $(sed -n "s/^$1\([a-z_]*\)(.*/\1/p" "$package/whyrank.stet" "${parts[@]}"); do
     grep -q "\b$name(" <<<"$2" || { echo "nothing calls $name"; return 1; }
   done
 }
@@ -137,6 +138,11 @@ Loft is now number 1"
 
 try_caller "citing the smallest change" "$(from_file lifted_by_change)" 1
 try_caller "citing the smallest transfer" "$(from_file lifted_by_transfer)" 1
+
+check "no promise is left out" names_each 'pub proof fn ' \
+  "$(from_file promises; from_file transfer_promises)"
+try_caller "citing every promise about changes" "$(from_file promises)" proved
+try_caller "citing every promise about transfers" "$(from_file transfer_promises)" proved
 
 echo "$failures failed"
 [ $failures = 0 ]
