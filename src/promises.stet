@@ -1,8 +1,14 @@
 // What a caller can count on, in terms of the calls that they'd make. This file is only for proofs.
 part of whyrank
 
+// A proof's strings and numbers have no limits, so each promise requires those that it passes to
+// code to be ones that a program could hold. Stet infers that here, but not where it's cited.
+pub spec fn is_name(name: Str) -> Bool { name.size <= Size.max_items() }
+pub spec fn is_int(number: Int) -> Bool { Int.min_value() <= number <= Int.max_value() }
+
 // A suggestion can be applied, and doing so puts the item where it said.
 pub proof fn a_suggestion_works(ranking: Ranking, item: Str, wanted: Int, setting: Setting) {
+  require is_name(item), is_int(wanted)
   claim if ranking.adjust(item, wanted, setting) returns :change(change) {
     change.position <= wanted and ranking.with_value(change.setting, change.to) succeeds
   }
@@ -18,6 +24,7 @@ pub proof fn a_suggestion_works(ranking: Ranking, item: Str, wanted: Int, settin
 }
 
 pub proof fn the_smallest_change_works(ranking: Ranking, item: Str, wanted: Int) {
+  require is_name(item), is_int(wanted)
   claim if ranking.smallest_change(item, wanted) returns :change(change) {
     change.position <= wanted and ranking.with_value(change.setting, change.to) succeeds
   }
@@ -33,6 +40,7 @@ pub proof fn the_smallest_change_works(ranking: Ranking, item: Str, wanted: Int)
 }
 
 pub proof fn each_adjustment_works(ranking: Ranking, item: Str, wanted: Int, at: Size) {
+  require is_name(item), is_int(wanted)
   claim if ranking.adjustments(item, wanted) returns all
       and at < all.size
       and all[at].outcome is :change(change) {
@@ -57,6 +65,7 @@ pub proof fn no_better_value_is_missed(
   setting: Setting,
   value: Int,
 ) {
+  require is_name(item), is_int(wanted), is_int(value)
   claim if ranking.with_value(setting, value) returns changed
       and changed.position(item) returns position
       and position <= wanted
@@ -79,6 +88,7 @@ pub proof fn no_smaller_change_is_missed(
   setting: Setting,
   value: Int,
 ) {
+  require is_name(item), is_int(wanted), is_int(value)
   require is_open_to(setting, item)
   claim if ranking.with_value(setting, value) returns changed
       and changed.position(item) returns position
@@ -97,6 +107,7 @@ pub proof fn no_smaller_change_is_missed(
 
 // Whatever is changed, every locked number stays as it was.
 pub proof fn locks_hold(ranking: Ranking, setting: Setting, value: Int) {
+  require is_int(value)
   claim if ranking.with_value(setting, value) returns changed {
     every column, criterion in ranking.criteria {
       (if criterion.allowed_weights is :locked {
@@ -114,6 +125,7 @@ pub proof fn locks_hold(ranking: Ranking, setting: Setting, value: Int) {
 // No change switches off the last weight. That covers suggestions too, since `with_value` accepts
 // each one.
 pub proof fn a_weight_remains(ranking: Ranking, setting: Setting, value: Int) {
+  require is_int(value)
   require any criterion in ranking.criteria { criterion.weight > 0 }
   claim if ranking.with_value(setting, value) returns changed {
     any criterion in changed.criteria { criterion.weight > 0 }
@@ -122,6 +134,7 @@ pub proof fn a_weight_remains(ranking: Ranking, setting: Setting, value: Int) {
 
 // If a caller really sets a weight, the item has the position that the rank map showed there.
 pub proof fn the_rank_map_comes_true(ranking: Ranking, item: Str, criterion: Text, weight: Int) {
+  require is_name(item), is_name(criterion), is_int(weight)
   claim if ranking.rank_map(item, criterion) returns map
       and ranking.with_value(:weight(criterion), weight) returns changed {
     positions_at(map, Ratio { top: weight, bottom: 1 }) == [changed.position(item)]
@@ -135,6 +148,7 @@ pub proof fn the_rank_map_comes_true(ranking: Ranking, item: Str, criterion: Tex
 
 // Below a crossing's weight `falling` scores more, and above it `rising` does.
 pub proof fn items_trade_places(ranking: Ranking, criterion: Str, at: Size, weight: Ratio) {
+  require is_name(criterion)
   claim if ranking.crossings(criterion) returns crossings and crossings.get(at) is some(crossing) {
     column = ranking.criterion_index(criterion)
     rising = ranking.score_at(ranking.item_index(crossing.rising), column, weight)
@@ -164,6 +178,7 @@ pub proof fn crossings_are_changes_of_order(
   low: Ratio,
   high: Ratio,
 ) {
+  require is_name(criterion)
   require item < ranking.items.size, rival < ranking.items.size, low.top >= 0, low.is_below(high)
   claim if ranking.crossings(criterion) returns crossings {
     column = ranking.criterion_index(criterion)
@@ -195,6 +210,7 @@ proof fn whole_weights_agree(ranking: Ranking, item: Size, column: Size, weight:
 
 // The search predicts positions from straight lines. This shows that scoring afresh agrees.
 proof fn prediction_holds(ranking: Ranking, item: Str, setting: Setting, value: Int) {
+  require is_name(item), is_int(value)
   claim if ranking.with_value(setting, value) returns changed {
     (changed.item_index(item) succeeds) == (ranking.item_index(item) succeeds)
       and if ranking.item_index(item) returns at {
@@ -252,4 +268,12 @@ proof fn one_term_differs(
   claim exact_score(new_criteria, new_attributes) - exact_score(criteria, attributes)
     == exact_points(new_criteria[column], new_attributes[column])
       - exact_points(criteria[column], attributes[column])
+
+  // Without the lemma, this takes a longer search than a caller's release allows.
+  sum_differs_at(
+    range_list(0, criteria.size),
+    column,
+    at => exact_points(criteria[at], attributes[at]),
+    at => exact_points(new_criteria[at], new_attributes[at]),
+  )
 }

@@ -3,6 +3,7 @@
 part of whyrank
 
 pub proof fn a_transfer_keeps_the_total(ranking: Ranking, giver: Str, taker: Str, points: Int) {
+  require is_name(giver), is_name(taker), is_int(points)
   claim if ranking.with_transfer(giver, taker, points) returns changed {
     changed.criteria.sum(each => each.weight) == ranking.criteria.sum(each => each.weight)
   }
@@ -11,6 +12,7 @@ pub proof fn a_transfer_keeps_the_total(ranking: Ranking, giver: Str, taker: Str
 // A weight that changes is one of the two that were named. It wasn't locked, and is now within its
 // limits. Some weight is still above 0.
 pub proof fn a_transfer_breaks_no_rule(ranking: Ranking, giver: Str, taker: Str, points: Int) {
+  require is_name(giver), is_name(taker), is_int(points)
   claim if ranking.with_transfer(giver, taker, points) returns changed {
     every column, criterion in ranking.criteria {
       weight = changed.criteria[column].weight
@@ -37,6 +39,7 @@ pub proof fn a_found_transfer_works(
   taker: Str,
   step: Int,
 ) {
+  require is_name(item), is_int(wanted), is_name(giver), is_name(taker), is_int(step)
   claim if ranking.find_transfer(item, wanted, giver, taker, step) returns :transfer(found) {
     found.position <= wanted
       and found.points % step == 0
@@ -56,6 +59,7 @@ pub proof fn each_listed_transfer_works(
   step: Int,
   at: Size,
 ) {
+  require is_name(item), is_int(wanted), is_int(step)
   claim if ranking.transfers(item, wanted, step) returns all
       and at < all.size
       and all[at].outcome is :transfer(found) {
@@ -73,6 +77,7 @@ pub proof fn each_listed_transfer_works(
 }
 
 pub proof fn the_smallest_transfer_works(ranking: Ranking, item: Str, wanted: Int, step: Int) {
+  require is_name(item), is_int(wanted), is_int(step)
   claim if ranking.smallest_transfer(item, wanted, step) returns :transfer(found) {
     (giver, taker) = (found.giver.criterion, found.taker.criterion)
     found.position <= wanted
@@ -98,15 +103,28 @@ pub proof fn no_smaller_transfer_is_missed(
   step: Int,
   points: Int,
 ) {
-  claim if ranking.with_transfer(giver, taker, points) returns changed
-      and step >= 1
-      and points % step == 0
-      and changed.position(item) returns position
-      and position <= wanted
-      and ranking.position(item) > wanted {
-    (ranking.find_transfer(item, wanted, giver, taker, step) returns :transfer(found)
-        and found.points <= points)
-      and ranking.smallest_transfer(item, wanted, step) returns :transfer(smallest)
+  require is_name(item),
+    is_int(wanted),
+    is_name(giver),
+    is_name(taker),
+    is_int(step),
+    is_int(points)
+
+  spec is_helpful = ranking.with_transfer(giver, taker, points) returns changed
+    and step >= 1
+    and points % step == 0
+    and changed.position(item) returns position
+    and position <= wanted
+    and ranking.position(item) > wanted
+
+  // These are separate, since a claim is only of use to a caller who makes all of its calls.
+  claim if is_helpful {
+    ranking.find_transfer(item, wanted, giver, taker, step) returns :transfer(found)
+      and found.points <= points
+  }
+
+  claim if is_helpful {
+    ranking.smallest_transfer(item, wanted, step) returns :transfer(smallest)
       and smallest.points <= points
   }
 
@@ -122,6 +140,7 @@ pub proof fn the_transfer_map_comes_true(
   taker: Str,
   points: Int,
 ) {
+  require is_name(item), is_name(giver), is_name(taker), is_int(points)
   claim if ranking.transfer_rank_map(item, giver, taker) returns map
       and ranking.with_transfer(giver, taker, points) returns changed {
     weight = changed.criteria[ranking.criterion_index(taker)].weight
@@ -140,6 +159,7 @@ proof fn transfer_prediction_holds(
   taker: Str,
   points: Int,
 ) {
+  require is_name(item), is_name(giver), is_name(taker), is_int(points)
   claim if ranking.with_transfer(giver, taker, points) returns changed {
     (changed.item_index(item) succeeds) == (ranking.item_index(item) succeeds)
       and if ranking.item_index(item) returns at {

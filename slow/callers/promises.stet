@@ -22,6 +22,16 @@ pub fn after_the_smallest(ranking: Ranking, item: Str, wanted: Int) -> Int? {
   position_after(ranking, item, change)
 }
 
+// A caller's own lemma passes on the limits that its code would meet by itself.
+pub proof fn the_smallest_is_accepted(ranking: Ranking, item: Str, wanted: Int) {
+  require whyrank.is_name(item), whyrank.is_int(wanted)
+  claim if ranking.smallest_change(item, wanted) returns :change(change) {
+    ranking.with_value(change.setting, change.to) succeeds
+  }
+
+  whyrank.the_smallest_change_works(ranking, item, wanted)
+}
+
 pub fn after_a_listed_one(ranking: Ranking, item: Str, wanted: Int, at: Size) -> Int? {
   claim if succeeds and result is some(position) { position <= wanted }
 
