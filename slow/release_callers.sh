@@ -144,5 +144,9 @@ check "no promise is left out" names_each 'pub proof fn ' \
 try_caller "citing every promise about changes" "$(from_file promises)" proved
 try_caller "citing every promise about transfers" "$(from_file transfer_promises)" proved
 
+try_caller "answers as JSON" "$(from_file json_answers)" \
+  '"weight": must have a denominator other than 0
+7 of 7 read back equal'
+
 echo "$failures failed"
 [ $failures = 0 ]
