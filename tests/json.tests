@@ -1,7 +1,9 @@
 import big { Integer }
 import json { Json }
-import whyrank { Crossing }
+import whyrank { Crossing, Ranking }
+import ./model { World }
 import ./samples { flats, plane }
+import ./wide { WideWorld }
 
 fn check_round_trip<T: Json + Equal + Owned>(answer: T) {
   expect json.decode<T>(json.encode(answer)) == answer
@@ -35,4 +37,50 @@ test "a crossing whose denominator is 0 is bad input" {
   written = json.encode(plane((large, 1), [(large, 0), (0, 3)]).crossings("y")[0])
   damaged = written.replace(`"denominator":"3"`, `"denominator":"0"`)
   expect json.decode<Crossing>(damaged) fails json.Error { path: "weight", .. }
+}
+
+fn check_answers_about(ranking: Ranking, item: Str) {
+  check_round_trip(ranking.position(item))
+  check_round_trip(ranking.explain(item))
+  check_round_trip(ranking.leaders_over(item))
+  check_round_trip(ranking.adjustments(item, 1))
+  check_round_trip(ranking.smallest_change(item, 1))
+  check_round_trip(ranking.transfers(item, 1))
+  check_round_trip(ranking.smallest_transfer(item, 1))
+
+  taker = ranking.criteria[0].name
+  check_round_trip(ranking.crossings_of(item, taker))
+  check_round_trip(ranking.rank_map(item, taker))
+  check_round_trip(ranking.adjust(item, 1, :weight(taker)))
+  for giver in ranking.criteria[1..] {
+    check_round_trip(ranking.find_transfer(item, 1, giver.name, taker))
+    check_round_trip(ranking.transfer_rank_map(item, giver.name, taker))
+  }
+}
+
+fn check_every_answer(ranking: Ranking) {
+  check_round_trip(ranking.standings())
+  for item in ranking.items { check_answers_about(ranking, item.name) }
+
+  taker = ranking.criteria[0].name
+  check_round_trip(ranking.crossings(taker))
+  check_round_trip(ranking.winner_range(taker))
+  for giver in ranking.criteria[1..] {
+    check_round_trip(ranking.transfer_winner_range(giver.name, taker))
+  }
+}
+
+test "every answer reads back equal, with ties, locks and limits" (world: World) {
+  check_every_answer(world.model().ranking())
+}
+
+test "every answer reads back equal, on numbers that span the Ints" (world: WideWorld) {
+  check_every_answer(world.model().ranking())
+}
+
+test "every answer reads back equal, whatever is in the names" (name: Text) {
+  var criteria = flats().criteria, items = flats().items
+  criteria[0].name = "\"{name}"
+  items[0].name = "\\{name}"
+  check_every_answer(Ranking.new(criteria, items))
 }

@@ -209,13 +209,13 @@ fn Attribute.number(self) -> Int {
 
 const most_criteria = 5
 
-data WideWorld {
+pub data WideWorld {
   columns: List<(Weight, Better)>,
   rows: List<[Attribute; most_criteria]>,
   ties: Ties,
 } where 1 <= columns.size <= most_criteria and rows.size <= 6
 
-fn WideWorld.model(self) -> Model {
+pub fn WideWorld.model(self) -> Model {
   criteria = List.filled_by(@columns.size, at => Criterion {
     name: "criterion {at}",
     weight: @columns[at].0.number(),
