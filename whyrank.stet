@@ -17,6 +17,7 @@ part proofs/standings, proofs/sweep, proofs/stretches, proofs/rank_map, proofs/w
 part proofs/transfer
 
 import big { Integer }
+import json { Json }
 import ./src/fraction
 import ./src/search
 
@@ -113,7 +114,7 @@ pub type Ranking {
   }
   claim @positive_weight_count == @criteria.count(criterion => criterion.weight > 0)
 
-pub data Standing { item: Text, position: Int, score: Integer }
+pub data Standing is Json { item: Text, position: Int, score: Integer }
 
 pub fn Ranking.new(
   take criteria: List<Criterion>,

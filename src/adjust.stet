@@ -1,16 +1,16 @@
 // The smallest change to one setting that lifts an item to a wanted position or better.
 part of whyrank
 
-pub type Outcome =
+pub type Outcome is Json =
   | already_there  // The item has the wanted position or a better one.
   | change(Change)
   | locked
   | impossible  // No allowed value works.
 
 // `position` is where the item would be, which may be better than was wanted.
-pub data Change { setting: Setting, from: Int, to: Int, position: Int }
+pub data Change is Json { setting: Setting, from: Int, to: Int, position: Int }
 
-pub data Adjustment { setting: Setting, outcome: Outcome }
+pub data Adjustment is Json { setting: Setting, outcome: Outcome }
 
 // Returns the allowed value of one setting that's nearest to its current one and puts the item at
 // the wanted position or better. Of two that are equally near, it's the lower. The setting may be

@@ -1,7 +1,7 @@
 // Why an item is where it is: what its score is made of, and where it loses to each rival above it.
 part of whyrank
 
-pub data Explanation {
+pub data Explanation is Json {
   item: Text,
   position: Int,
   score: Integer,
@@ -11,9 +11,9 @@ pub data Explanation {
 }
 
 // One criterion's share of a score, or of the difference between two scores.
-pub data Points { criterion: Text, amount: Integer }
+pub data Points is Json { criterion: Text, amount: Integer }
 
-pub data Rival {
+pub data Rival is Json {
   name: Text,
   lead: Lead,
   margin: Integer,     // The rival's score minus the item's.
@@ -27,6 +27,8 @@ pub table Lead          | description: Str {
   level_on_all          | "is level on every criterion"
   trails_on_some        | "trails on some criteria"
 }
+
+Lead is Json
 
 pub fn Ranking.explain(self, item: Str) -> Explanation fails Problem {
   claim never panics

@@ -1,18 +1,18 @@
 // The transfer of fewest points that lifts an item to a wanted position or better.
 part of whyrank
 
-pub type TransferOutcome =
+pub type TransferOutcome is Json =
   | already_there  // The item has the wanted position or a better one.
   | transfer(Transfer)
   | locked      // One of the two weights is, or both are.
   | impossible  // No allowed transfer works.
 
 // `position` is where the item would be, which may be better than was wanted.
-pub data Transfer { points: Int, giver: WeightChange, taker: WeightChange, position: Int }
+pub data Transfer is Json { points: Int, giver: WeightChange, taker: WeightChange, position: Int }
 
-pub data WeightChange { criterion: Text, from: Int, to: Int }
+pub data WeightChange is Json { criterion: Text, from: Int, to: Int }
 
-pub data TransferOption { giver: Text, taker: Text, outcome: TransferOutcome }
+pub data TransferOption is Json { giver: Text, taker: Text, outcome: TransferOutcome }
 
 // Returns the fewest points that may go from the giver's weight to the taker's, and put the item at
 // the wanted position or better. Only multiples of `step` count. To make the transfer, call

@@ -1,6 +1,7 @@
 // Exact fractions of any size.
 
 import big { Integer, Nat }
+import json { Json }
 import ./euclid { exact_gcd }
 
 // It's always in lowest terms, with a positive denominator, so `==` compares values.
@@ -75,6 +76,28 @@ pub Fraction is Shown {
   }
 }
 
+// What a fraction is written as. One that's read needn't be in lowest terms.
+pub data Parts is Json { numerator: Integer, denominator: Integer }
+
+pub Fraction is StandIn {
+  rejection = "must have a denominator other than 0"
+
+  fn stand_in(self) -> Parts { Parts { numerator: @numerator, denominator: @denominator } }
+
+  fn from_stand_in(take parts: Parts) -> Fraction? {
+    claim never panics
+    claim terminates
+    claim (result is none) == (parts.denominator.value() == 0)
+    claim if result is some(fraction) {
+      fraction.value().top * parts.denominator.value()
+        == parts.numerator.value() * fraction.value().bottom
+    }
+
+    if parts.denominator.is_zero() { return none }
+    Fraction.from_ratio(parts.numerator, parts.denominator)
+  }
+}
+
 fn lowest_terms(top: Nat, bottom: Nat) -> (Nat, Nat) {
   proved require bottom.value() > 0
   claim result.1.value() > 0 and exact_gcd(result.0.value(), result.1.value()) == 1
@@ -110,6 +133,12 @@ pub proof fn equals_by_value(a: Fraction, b: Fraction) {
     a.numerator.equals_by_value(b.numerator)
     a.denominator.equals_by_value(b.denominator)
   }
+}
+
+pub proof fn parts_read_back(fraction: Fraction) {
+  claim Fraction.from_stand_in(fraction.stand_in()) == fraction
+
+  if Fraction.from_stand_in(fraction.stand_in()) is some(again) { equals_by_value(again, fraction) }
 }
 
 // Rationals are in a line: any other is above the lower of two, or below the higher.

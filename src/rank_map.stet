@@ -3,13 +3,13 @@ part of whyrank
 
 // A range of weights. If `to` is none, it has no end. It may hold just one weight, since an item's
 // position in a tie can differ from its position on both sides.
-pub data Span { from: Bound, to: Bound? }
-pub data Bound { weight: Fraction, is_included: Bool }
+pub data Span is Json { from: Bound, to: Bound? }
+pub data Bound is Json { weight: Fraction, is_included: Bool }
 
 // The item has this position throughout these weights.
-pub data Stretch { position: Int, weights: Span }
+pub data Stretch is Json { position: Int, weights: Span }
 
-pub data WinnerRange { winner: Text, weights: Span }
+pub data WinnerRange is Json { winner: Text, weights: Span }
 
 // Returns the item's positions as the criterion's weight goes up from 0. Every weight is in exactly
 // one stretch, and neighboring stretches have different positions.

@@ -2,7 +2,7 @@
 part of whyrank
 
 // `:weight(criterion)` or `:attribute(item, criterion)`, by their names.
-pub type Setting = weight(Text) | attribute(Text, Text)
+pub type Setting is Json = weight(Text) | attribute(Text, Text)
 
 // The same, by their indexes.
 type Slot = weight(Size) | attribute(Size, Size)

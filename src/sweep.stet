@@ -4,7 +4,7 @@ part of whyrank
 
 // Two items have equal scores at this weight, and their order changes. Above it `rising` scores
 // more, and below it `falling` does.
-pub data Crossing { weight: Fraction, rising: Text, falling: Text }
+pub data Crossing is Json { weight: Fraction, rising: Text, falling: Text }
 
 // Where two items' lines meet, by their indexes. At 0, that may leave their order as it was.
 type Meeting { weight: Fraction, rising: Size, falling: Size }

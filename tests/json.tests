@@ -1,6 +1,6 @@
 import big { Integer }
 import json { Json }
-import whyrank { Crossing, Ranking }
+import whyrank { Crossing, Fraction, Ranking }
 import ./model { World }
 import ./samples { flats, plane }
 import ./wide { WideWorld }
@@ -37,6 +37,63 @@ test "a crossing whose denominator is 0 is bad input" {
   written = json.encode(plane((large, 1), [(large, 0), (0, 3)]).crossings("y")[0])
   damaged = written.replace(`"denominator":"3"`, `"denominator":"0"`)
   expect json.decode<Crossing>(damaged) fails json.Error { path: "weight", .. }
+}
+
+test "a fraction that's read is put in lowest terms" {
+  expect json.decode<Fraction>(`{"numerator":"6","denominator":"-4"}`) == Fraction(-3, 2)
+  expect json.decode<Fraction>(`{"numerator":0,"denominator":7}`) == Fraction(0)
+}
+
+test "a fraction needs two whole numbers, and the second can't be 0" {
+  text = each(
+    `{"numerator":"1"}`,
+    `{"numerator":"1.5","denominator":"2"}`,
+    `{"numerator":1.5,"denominator":2}`,
+    `{"numerator":"0","denominator":"0"}`,
+    `{"numerator":"1","denominator":"-0"}`,
+    `{"numerator":1,"denominator":0}`,
+  )
+
+  expect json.decode<Fraction>(text) fails json.Error { .. }
+}
+
+test "a part of more than 5,000 digits is refused, and never rounded" {
+  (ten, three) = (Integer.from_int(10), Integer.from_int(3))
+  check_round_trip(Fraction.from_ratio(ten.pow(4999), three))
+  too_long = json.encode(Fraction.from_ratio(ten.pow(5000), three))
+  expect json.decode<Fraction>(too_long) fails json.Error { .. }
+}
+
+// Other programs read these, so renaming a field or a case would break them.
+test "each kind of answer is written by its parts" {
+  ranking = plane((8, 2), [(10, 0), (5, 5)])
+  expect json.encode(ranking.standings()[0]) == `{"item":"a","position":1,"score":"80"}`
+  expect json.encode(ranking.explain("b"))
+    == `{"item":"b","position":2,"score":"50",`
+      + `"points":[{"criterion":"x","amount":"40"},{"criterion":"y","amount":"10"}],`
+      + `"ahead":[{"name":"a","lead":"trails_on_some","margin":"30",`
+      + `"gaps":[{"criterion":"x","amount":"40"},{"criterion":"y","amount":"-10"}]}],`
+      + `"tied_with":[]}`
+  expect json.encode(ranking.crossings("y"))
+    == `[{"weight":{"numerator":"8","denominator":"1"},"rising":"b","falling":"a"}]`
+  expect json.encode(ranking.rank_map("b", "y")[1])
+    == `{"position":1,"weights":`
+      + `{"from":{"weight":{"numerator":"8","denominator":"1"},"is_included":false}}}`
+  expect json.encode(ranking.winner_range("y"))
+    == `{"winner":"a","weights":`
+      + `{"from":{"weight":{"numerator":"0","denominator":"1"},"is_included":true},`
+      + `"to":{"weight":{"numerator":"8","denominator":"1"},"is_included":true}}}`
+  expect json.encode(plane((8, 2), []).winner_range("y")) == "null"
+  expect json.encode(ranking.adjustments("b", 1)[0])
+    == `{"setting":{"attribute":["b","x"]},`
+      + `"outcome":{"change":{"setting":{"attribute":["b","x"]},"from":5,"to":9,"position":1}}}`
+  expect json.encode(ranking.adjustments("a", 1)[0])
+    == `{"setting":{"weight":"x"},"outcome":"already_there"}`
+  expect json.encode(ranking.transfers("b", 1))
+    == `[{"giver":"x","taker":"y","outcome":`
+      + `{"transfer":{"points":4,"giver":{"criterion":"x","from":8,"to":4},`
+      + `"taker":{"criterion":"y","from":2,"to":6},"position":1}}},`
+      + `{"giver":"y","taker":"x","outcome":"impossible"}]`
 }
 
 fn check_answers_about(ranking: Ranking, item: Str) {
