@@ -1,10 +1,7 @@
 # Notes
 
 ## Open questions
-- With a step, a transfer's points are "rounded up to a multiple". What if that multiple breaks a
-  limit, is more than the giver has, or lets another rival past? Rules 10 and 11 forbid suggesting
-  it. So for now the answer is the least multiple that's allowed and works, which may be a later
-  one, and it's `:impossible` if there's none.
+None.
 
 ## Rules that must always hold
 1. My item's position follows from the exact scores and the rule for ties. Nothing is rounded, and
@@ -52,6 +49,7 @@
   its limits, a small transfer may be refused and a larger one allowed.
 - A step applies to the points, so the weights needn't be multiples of it. It doesn't affect whether
   an answer is `:already_there` or `:locked`.
+- A suggestion may rely on a tie that the caller's rule awards, even if every item then ties.
 - Transfers are listed by fewest points, after any rounding, then the impossible, then the locked.
   Equals go by the giver's place among the criteria, and then the taker's. With one criterion, even a
   locked one, the smallest transfer is `:impossible`, unless the item is already there.

@@ -50,7 +50,9 @@ example.
 - **A score** is the sum of an item's attributes, each times its criterion's weight. A criterion
   with `better: :lower` is subtracted. Attributes aren't rescaled. The highest score has position 1.
 - **Weights are whole numbers,** 0 or more. Positions depend only on their ratios, so write 0.35 as
-  35, or as 350 for finer suggestions. Weights and attributes may be as large as any Int.
+  35, or as 350 for finer suggestions. But **the smallest change depends on that scale:** the larger
+  the weights, the likelier it is to be a change to an attribute. Weights and attributes may be as
+  large as any Int.
 - **Ties** follow the third argument of `Ranking.new`. With `:listed_first`, the default, the earlier
   item wins (1, 2, 3, 4). `:share_better` gives 1, 2, 2, 4, and `:share_worse` gives 1, 3, 3, 4. If
   you don't know how your tool breaks ties, use `:share_worse`, whose suggestions never rely on one.
@@ -110,7 +112,7 @@ and the range pay no regard to locks or limits.
 multiples of the step are then suggested, so a transfer of 11 points becomes one of 15, and the list
 goes by those points. The weights themselves needn't be multiples. If 15 isn't allowed, or would let
 another rival past, you get the least multiple that's allowed and works, or `:impossible` if there's
-none.
+none. **Another amount may still work then,** and asking with no step finds it.
 
 ### Speed
 The time that a call takes grows in step with the number of criteria, and as n log n for n items,
@@ -119,8 +121,8 @@ of items, and `transfers` and `smallest_transfer` take time and memory for every
 
 With a million items and ten criteria, `explain` and `rank_map` took about 1 second, `adjustments`
 about 7, `find_transfer` 0.5, `transfer_rank_map` 2.5 and `smallest_transfer` about 40. `crossings`
-took half a second for a thousand items. With three items and a thousand criteria, `transfers` took
-1 second and 200 MB.
+took half a second for a thousand items. Its list has no limit, and 3,000 items that all cross take
+about 1.4 GB. With three items and a thousand criteria, `transfers` took 1 second and 200 MB.
 
 ## What's proved
 **Positions**

@@ -43,6 +43,13 @@ test "rounding never breaks a limit, or takes more than the giver has" {
   expect points_for(tender(), "service", "quality", 21) is none
 }
 
+test "a step can make a transfer impossible, though another amount works" {
+  ranking = tender(quality: :at_most(42))
+  expect "{ranking.smallest_transfer("b", 1, step: 5)}" == "no allowed transfer works"
+  expect "{ranking.smallest_transfer("b", 1)}"
+    == "move 11 from price (50 to 39) to quality (30 to 41), to be number 1"
+}
+
 test "a multiple that would let another rival past isn't suggested" {
   // b is first from 11 points to 13. Then c is.
   ranking = plane((40, 0), [(10, -30), (0, 0), (-13, 27)])
