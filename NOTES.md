@@ -25,6 +25,9 @@ None.
     including the exact fractions at which items tie.
 13. The points of every suggested transfer are a multiple of the step that I gave.
 14. Leaving the step out is the same as a step of 1, which rules out no transfer and slows no answer.
+15. I can add the package as README.md says, and release a program that makes any of its requests or
+    cites any of its promises, with no edit to the package and no permission granted to it.
+16. An answer that I write as JSON reads back equal to it.
 
 ## Other rules that a user would notice
 - 0 isn't an allowed value for a weight while every other weight is 0, whatever its limits, its
@@ -67,6 +70,7 @@ None.
 - A wanted position below 1 is refused. One beyond the last is `:already_there`.
 - If several items share position 1, the winner is the first that was listed. It holds wherever it
   has position 1, shared or not. Under `:share_worse`, a tie at the top has no winner.
+- An answer that's read from JSON is checked for its form, but not against any ranking.
 - A ranking is refused if it has no criteria, a repeated name, a negative weight, an item with the
   wrong number of attributes, a lock on an unknown criterion, or limits that allow no value or a
   negative weight. It may have no items, and its weights may all be 0. Names are compared exactly.

@@ -43,8 +43,8 @@ number 1 if the weight is at least 19/4
 raise the weight of light from 2 to 5, to be number 1
 Loft is now number 1
 ```
-The answers are plain data, so you can also word or draw them yourself. demo/main.stet is a longer
-example.
+The answers are plain data, so you can also word or draw them yourself, or send them as JSON.
+demo/main.stet is a longer example.
 
 ## The ranking
 - **A score** is the sum of an item's attributes, each times its criterion's weight. A criterion
@@ -114,6 +114,53 @@ goes by those points. The weights themselves needn't be multiples. If 15 isn't a
 another rival past, you get the least multiple that's allowed and works, or `:impossible` if there's
 none. **Another amount may still work then,** and asking with no step finds it.
 
+### JSON
+Every answer can be written as JSON, alone or inside a type of your own, and reads back equal. With
+`import json` and the ranking above:
+
+```stet
+sent = json.encode(ranking.crossings_of("Loft", "light")[0])
+Console.print(sent)
+Console.print("{json.decode<whyrank.Crossing>(sent)}")
+Console.print(json.encode(ranking.rank_map("Loft", "light")[2]))
+Console.print(json.encode(ranking.standings()[0]))
+Console.print(json.encode(ranking.smallest_change("Loft", 1)))
+Console.print(json.encode(ranking.adjustments("Loft", 1)[5]))
+```
+```text
+{"weight":{"numerator":"13","denominator":"3"},"rising":"Loft","falling":"Garden"}
+Loft passes Garden at 13/3
+{"position":1,"weights":{"from":{"weight":{"numerator":"19","denominator":"4"},"is_included":true}}}
+{"item":"Harbor","position":1,"score":"25"}
+{"change":{"setting":{"weight":"light"},"from":2,"to":5,"position":1}}
+{"setting":{"attribute":["Loft","light"]},"outcome":"locked"}
+```
+- An answer is written by its fields. A range with no end has no `to`, and if there's no winner, the
+  winner's range is `null`. tests/json.tests shows each kind of answer.
+- A fraction is its numerator and denominator, and is never rounded. One that's read is put in lowest
+  terms. If its denominator is 0, `json.decode` fails with a `json.Error`, which you can catch.
+- Those two parts are digits in quotes, as are scores, margins and their shares, since they can
+  outgrow an Int. Stet reads up to 5,000 digits, and no answer has as many as 60.
+- Positions, and the values and points of a change or a transfer, are plain JSON numbers. They're
+  written exactly, but JavaScript's `JSON.parse` may round one of more than 15 digits.
+- A `Ranking` or a `Problem` isn't an answer, and has no JSON form.
+
+### Citing the promises
+Your own proofs can cite each `pub proof fn` in src/promises.stet and src/transfer_promises.stet:
+
+```stet
+fn lifted(ranking: Ranking, item: Str) -> Int? {
+  claim if succeeds and result is some(position) { position <= 1 }
+
+  :change(change) = ranking.smallest_change(item, 1) else return none
+  proof whyrank.the_smallest_change_works(ranking, item, 1)
+  ranking.with_value(change.setting, change.to).position(item)
+}
+```
+They cover any name or Int that a running program could hold. A `proof fn`'s parameters have no such
+limits, so give one of yours `require whyrank.is_name(item), whyrank.is_int(wanted)` for those that
+it passes on. slow/callers/ has a use of each promise.
+
 ### Speed
 The time that a call takes grows in step with the number of criteria, and as n log n for n items,
 however large the numbers are, and whatever a transfer's step. But `crossings` looks at every pair
@@ -160,6 +207,8 @@ about 1.4 GB. With three items and a thousand criteria, `transfers` took 1 secon
   it has it. It's none only when no item has position 1.
 - A `Fraction` has the value that it was made from, in lowest terms. `compare`, `==` and `Span.has`
   are exact.
+- The two parts that a `Fraction` is written as give that fraction back. Any other two give their
+  exact ratio, and are refused exactly when the denominator is 0.
 
 **Transfers**
 - `with_transfer` accepts exactly the transfers that are allowed. It moves just those points, keeps
@@ -187,13 +236,11 @@ about 1.4 GB. With three items and a thousand criteria, `transfers` took 1 secon
 - `Ranking.new` refuses exactly the input that NOTES.md lists. The calls in the tables fail only for
   an unknown name, a wanted position or a step below 1, one criterion as both giver and taker, or a
   change or transfer that isn't allowed.
-- All of those calls end. None overflows, indexes out of range or reaches a `panic` line.
+- All of those calls end. None overflows, indexes out of range or reaches a `panic` line. That covers
+  the five `panic` calls and the one loop that `stet add` mentions. It doesn't try those claims, but
+  `stet prove deps` does.
 
 ### Where the proofs stop
-- They pass for the package on its own, but not all of them pass in a program that imports it. For
-  now `stet add` reports an unproved overflow, and **`stet release` fails if your program asks for a
-  suggested transfer, or for a transfer's map or range.** `stet run` and `stet build` work. See
-  REVIEWS.md.
 - They rely on the claims of Stet's own libraries, some of which are assumed and not proved.
 - They don't cover running out of memory, or out of stack in `big`, whose multiplication and
   division are recursive. They say nothing about how long a call takes.
@@ -205,6 +252,12 @@ about 1.4 GB. With three items and a thousand criteria, `transfers` took 1 secon
   first, and which of two equally small changes or transfers is suggested.
 - **By examples:** the wording of each kind of answer and `Problem`, which `Problem` a refused call
   gives, and that a step is 1 if it's left out.
+- **On generated rankings,** including numbers that span the Ints: that each answer reads back from
+  its JSON text. The form of that text is tested by examples.
+- **From a new project:** that the package can be added, and that programs that make each request,
+  cite each promise or send JSON are released. A caller proves the claims again, without
+  proofs/found/, so a proof that's slow here may fail there. slow/release_callers.sh checks this. It
+  takes about 15 minutes and isn't run with the other tests, so run it after changing code or proofs.
 - **Against float division,** and on a few huge numbers: `Fraction.to_float`.
 - **By timing,** with up to 64,000 items or criteria: how each call's time grows. `transfers` and
   `smallest_transfer` are timed only as the items grow. A step above 1 is timed only for

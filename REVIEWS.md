@@ -1,4 +1,6 @@
 # Reviews
+The three bugs below have since been fixed, and the owner has settled the questions. README.md and
+NOTES.md say what holds today.
 
 ## 2027-01-08, at c53e854
 No wrong answer was found. There are two bugs, which show only when another project imports the

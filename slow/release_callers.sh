@@ -74,6 +74,13 @@ readme_block() {
   ' "$package/README.md"
 }
 
+# Prints README.md's first example, with the one that has this number at the end of its `main`.
+readme_program() {
+  readme_block stet 1 | sed '$d'
+  readme_block stet "$1" | sed 's/^/  /'
+  echo '}'
+}
+
 # Takes the start of a declaration, and some code that should call each function declared that way.
 names_each() {
   local name parts
@@ -129,9 +136,8 @@ try_caller "a transfer's map and range" \
 number 1 if the weight is above 5 and at most 10
 a wins if the weight is at least 0 and at most 5"
 
-# The second example goes at the end of the first one's `main`.
 try_caller "README.md's first two examples" \
-  "$(readme_block stet 1 | sed '$d'; readme_block stet 2 | sed 's/^/  /'; echo '}')" \
+  "$(readme_program 2)" \
   "$(readme_block text 1)
 move 2 from space (3 to 1) to light (2 to 4), to be number 1
 Loft is now number 1"
@@ -147,6 +153,10 @@ try_caller "citing every promise about transfers" "$(from_file transfer_promises
 try_caller "answers as JSON" "$(from_file json_answers)" \
   '"weight": must have a denominator other than 0
 7 of 7 read back equal'
+
+try_caller "README.md's example of JSON" \
+  "$(echo 'import json'; readme_program 3)" \
+  "$(readme_block text 1; readme_block text 2)"
 
 echo "$failures failed"
 [ $failures = 0 ]
