@@ -94,8 +94,10 @@ proof fn cutting_keeps_the_rest(
     == if end.is_below(weight) { [] } else { positions_at(before, weight) }
 
   stretches_keep_to_their_side(before, last, end, weight)
-  last_adds_its_position(after, weight)
+
+  // These two maps differ only in their last stretch.
   last_adds_its_position(before[..last + 1], weight)
+  last_adds_its_position(after, weight)
 
   // Without the lemma, this takes a longer search than a caller's release allows.
   positions_split(before, last + 1, weight)

@@ -137,8 +137,6 @@ pub proof fn equals_by_value(a: Fraction, b: Fraction) {
 
 pub proof fn parts_read_back(fraction: Fraction) {
   claim Fraction.from_stand_in(fraction.stand_in()) == fraction
-
-  if Fraction.from_stand_in(fraction.stand_in()) is some(again) { equals_by_value(again, fraction) }
 }
 
 // Rationals are in a line: any other is above the lower of two, or below the higher.

@@ -29,6 +29,7 @@ pub proof fn the_smallest_is_accepted(ranking: Ranking, item: Str, wanted: Int) 
     ranking.with_value(change.setting, change.to) succeeds
   }
 
+  // The prover can do without this, but citing it is the test.
   whyrank.the_smallest_change_works(ranking, item, wanted)
 }
 
@@ -85,7 +86,10 @@ pub fn changed(ranking: Ranking, setting: Setting, value: Int) -> Ranking {
     }
   }
 
+  // The prover can do without this, but citing it is the test.
   proof whyrank.a_weight_remains(ranking, setting, value)
+
+  // The same goes for this.
   proof whyrank.locks_hold(ranking, setting, value)
   ranking.with_value(setting, value)
 }
