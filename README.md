@@ -257,7 +257,7 @@ about 1.4 GB. With three items and a thousand criteria, `transfers` took 1 secon
 - **From a new project:** that the package can be added, and that programs that make each request,
   cite each promise or send JSON are released. A caller proves the claims again, without
   proofs/found/, so a proof that's slow here may fail there. slow/release_callers.sh checks this. It
-  takes about 15 minutes and isn't run with the other tests, so run it after changing code or proofs.
+  takes about 20 minutes and isn't run with the other tests, so run it after changing code or proofs.
 - **Against float division,** and on a few huge numbers: `Fraction.to_float`.
 - **By timing,** with up to 64,000 items or criteria: how each call's time grows. `transfers` and
   `smallest_transfer` are timed only as the items grow. A step above 1 is timed only for

@@ -26,9 +26,10 @@ check() {
   fi
 }
 
+# The cache is empty, as a new user's would be.
 is_added() {
   local report status
-  report=$(stet add "$package" local/whyrank 2>&1)
+  report=$(STET_CACHE=$scratch/cache stet add "$package" local/whyrank 2>&1)
   status=$?
   echo "$report"
   [ $status = 0 ] && ! grep -qiE "unproved|not proved|isn't .*proved|not ready" <<<"$report"
