@@ -45,6 +45,22 @@ test "a weight stops before another rival comes through" {
   expect new_value(ranking.with_value(:weight("x"), 1000), "b", 1, :weight("x")) == 5
 }
 
+test "of two values that are equally near, the lower is suggested" {
+  ranking = plane((5, 1), [(1, -4), (0, 0), (-1, 6)], :share_better)
+  expect ranking.with_value(:weight("x"), each(4, 6)).position("b") == 2
+  expect "{ranking.adjust("b", 2, :weight("x"))}"
+    == "lower the weight of x from 5 to 4, to be number 2"
+}
+
+test "a weight that's outside its limits is moved inside them, if it's moved at all" {
+  ranking = plane((8, 2), [(10, 0), (5, 5)], y: :between(20, 30))
+  expect "{ranking.adjust("b", 1, :weight("y"))}"
+    == "raise the weight of y from 2 to 20, to be number 1"
+  expect ranking.with_value(:weight("y"), 9) fails problem
+    and "{problem}" == "the weight of y isn't allowed to be 9"
+  expect "{ranking.find_transfer("b", 1, "x", "y")}" == "no allowed transfer works"
+}
+
 test "an attribute with no weight can't help" {
   expect plane((0, 1), [(0, 1), (0, 0)]).adjust("b", 1, :attribute("b", "x")) is :impossible
 }
@@ -63,6 +79,16 @@ test "a question with a wrong name or position is refused" {
   expect flats().adjust("Harbor", 1, :weight("view")) fails :unknown_criterion("view")
   expect flats().adjustments("Loft", 0) fails :no_such_position(0)
   expect flats().smallest_change("Castle", 0) fails :unknown_item("Castle")
+}
+
+test "a wrong item is refused first, then a wrong criterion, and then a wrong position" {
+  ranking = plane((8, 2), [(10, 0), (5, 5)])
+  expect ranking.adjust("z", 0, :weight("q")) fails problem
+    and "{problem}" == "there's no item called z"
+  expect ranking.adjust("b", 0, :weight("q")) fails problem
+    and "{problem}" == "there's no criterion called q"
+  expect ranking.adjust("a", 0, :weight("x")) fails problem
+    and "{problem}" == "there's no position 0, since the best is 1"
 }
 
 test "each adjustment is the one that trying every value finds" (world: World, pick: u8) {
@@ -87,6 +113,19 @@ test "adjustments are listed from the smallest to the ones that can't be made" {
     "Garden's space: locked",
     "Garden's rent: locked",
   ]
+}
+
+test "among changes of one size, weights come before attributes, each in the criteria's order" {
+  ranking = plane((1, 1), [(3, 0), (0, 3)])
+  expected: List<Text> = [
+    "lower the weight of x from 1 to 0, to be number 1",
+    "raise the weight of y from 1 to 2, to be number 1",
+    "raise b's x from 0 to 1, to be number 1",
+    "raise b's y from 3 to 4, to be number 1",
+  ]
+
+  expect ranking.adjustments("b", 1).map(each => "{each}") == expected
+  expect "{ranking.smallest_change("b", 1)}" == expected[0]
 }
 
 test "the smallest change is locked only if every setting is" {

@@ -96,6 +96,13 @@ test "each kind of answer is written by its parts" {
       + `{"giver":"y","taker":"x","outcome":"impossible"}]`
 }
 
+test "a locked transfer is written by its giver and taker" {
+  transfers = plane((8, 2), [(10, 0), (5, 5)], y: :locked).transfers("b", 1)
+  expect json.encode(transfers)
+    == `[{"giver":"x","taker":"y","outcome":"locked"},{"giver":"y","taker":"x","outcome":"locked"}]`
+  check_round_trip(transfers)
+}
+
 fn check_answers_about(ranking: Ranking, item: Str) {
   check_round_trip(ranking.position(item))
   check_round_trip(ranking.explain(item))

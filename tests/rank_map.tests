@@ -29,6 +29,17 @@ test "a position can hold at a single weight" {
   expect map_of(plane((1, 1), points), "b", "x") == ["number 2 if the weight is at least 0"]
 }
 
+test "a map may show a first place that no whole weight reaches" {
+  ranking = plane((1, 1), [(0, 23), (10, 0), (20, -27)])
+  expect map_of(ranking, "b", "x") == [
+    "number 2 if the weight is at least 0 and at most 23/10",
+    "number 1 if the weight is above 23/10 and at most 27/10",
+    "number 2 if the weight is above 27/10",
+  ]
+
+  expect "{ranking.adjust("b", 1, :weight("x"))}" == "no allowed value works"
+}
+
 test "the winner holds until a rival reaches it" {
   expect winner_of(flats(), "space") == "Harbor wins if the weight is at least 5/3"
   expect winner_of(flats(), "light") == "Harbor wins if the weight is at least 0 and below 19/4"

@@ -30,11 +30,17 @@ pub fn flats() -> Ranking {
   Ranking.new(criteria, items)
 }
 
-// Has the criteria x and y, and items that are called a, b, c and so on.
-pub fn plane(weights: (Int, Int), points: [(Int, Int)], ties: Ties = :listed_first) -> Ranking {
+// Has the criteria x and y, and items that are called a, b, c and so on. `y` is the limits on that
+// weight.
+pub fn plane(
+  weights: (Int, Int),
+  points: [(Int, Int)],
+  ties: Ties = :listed_first,
+  y: Allowed = :free,
+) -> Ranking {
   criteria = [
     Criterion { name: "x", weight: weights.0 },
-    Criterion { name: "y", weight: weights.1 },
+    Criterion { name: "y", weight: weights.1, allowed_weights: y },
   ]
   items = List.filled_by(points.size, at => Item {
     name: "abcdefgh"[at..at + 1],

@@ -43,6 +43,16 @@ test "rounding never breaks a limit, or takes more than the giver has" {
   expect points_for(tender(), "service", "quality", 21) is none
 }
 
+test "a giver that's above its limit gives enough to end within it" {
+  ranking = tender(price: :at_most(32))
+  expect "{ranking.find_transfer("b", 1, "price", "quality")}"
+    == "move 18 from price (50 to 32) to quality (30 to 48), to be number 1"
+  expect "{ranking.find_transfer("b", 1, "price", "quality", step: 5)}"
+    == "move 20 from price (50 to 30) to quality (30 to 50), to be number 1"
+  expect ranking.with_transfer("price", "quality", 15) fails problem
+    and "{problem}" == "the weight of price isn't allowed to be 35"
+}
+
 test "a step can make a transfer impossible, though another amount works" {
   ranking = tender(quality: :at_most(42))
   expect "{ranking.smallest_transfer("b", 1, step: 5)}" == "no allowed transfer works"
