@@ -11,10 +11,11 @@ pub module
 // multiplies and divides long numbers by halves. Nothing here is recursive.
 must only panic explicitly
 
-part src/explain, src/sweep, src/rank_map, src/settings, src/adjust, src/promises
-part src/transfer, src/find_transfer, src/transfer_map, src/transfer_promises
-part proofs/standings, proofs/sweep, proofs/stretches, proofs/rank_map, proofs/winner
-part proofs/transfer
+part src/explain, src/settings, src/score_lines, src/sweep, src/rank_map, src/adjust
+part src/transfer, src/find_transfer, src/transfer_map
+part src/promises, src/transfer_promises
+part proofs/standings, proofs/score_lines, proofs/sweep, proofs/stretches, proofs/rank_map
+part proofs/winner, proofs/transfer_map
 
 import big { Integer }
 import json { Json }

@@ -1,30 +1,6 @@
 // The terms and lemmas that src/sweep.stet's helpers are proved with.
 part of whyrank
 
-spec fn Ranking.has_lines(self, lines: [ScoreLine], column: Int) -> Bool {
-  0 <= column < @criteria.size and lines.size == @items.size and every item, line in lines {
-    line.slope == @exact_merit(item, column)
-      and line.intercept.value() == @score_at(item, column, Ratio { top: 0, bottom: 1 })
-  }
-}
-
-// The line's height, multiplied by the weight's bottom.
-spec fn ScoreLine.at(self, weight: Ratio) -> Int {
-  @intercept.value() * weight.bottom + @slope * weight.top
-}
-
-spec fn whole(weight: Int) -> Ratio { Ratio { top: weight, bottom: 1 } }
-
-spec fn outranks_on(lines: [ScoreLine], rival: Int, item: Int, ties: Ties, weight: Ratio) -> Bool {
-  0 <= rival < lines.size
-    and 0 <= item < lines.size
-    and beats(ties, rival, lines[rival].at(weight), item, lines[item].at(weight))
-}
-
-spec fn position_on(lines: [ScoreLine], item: Int, ties: Ties, weight: Ratio) -> Int {
-  1 + range_list(0, lines.size).count(rival => outranks_on(lines, rival, item, ties, weight))
-}
-
 spec fn passes(lines: [ScoreLine], rising: Int, falling: Int) -> Bool {
   0 <= rising < lines.size
     and 0 <= falling < lines.size
@@ -76,26 +52,6 @@ spec fn Ranking.are_named(self, meetings: [Meeting], crossings: [Crossing]) -> B
   }
 }
 
-proof fn line_gives_score(
-  ranking: Ranking,
-  column: Int,
-  lines: [ScoreLine],
-  item: Int,
-  weight: Ratio,
-) {
-  require ranking.has_lines(lines, column), 0 <= item < lines.size
-  claim lines[item].at(weight) == ranking.score_at(item, column, weight)
-}
-
-proof fn lines_give_position(ranking: Ranking, column: Int, lines: [ScoreLine], item: Int) {
-  require ranking.has_lines(lines, column), 0 <= item < lines.size
-  claim every weight: Ratio {
-    position_on(lines, item, ranking.ties, weight) == ranking.position_at(item, column, weight)
-  } by {
-    prove every at, line in lines { line.at(weight) == ranking.score_at(at, column, weight) }
-  }
-}
-
 proof fn names_keep_crossings(
   ranking: Ranking,
   column: Int,
@@ -117,19 +73,6 @@ proof fn names_keep_crossings(
   prove every at, crossing in crossings { ranking.is_tie(crossing, column) } by {
     line_gives_score(ranking, column, lines, meetings[at].rising, crossing.weight.value())
     line_gives_score(ranking, column, lines, meetings[at].falling, crossing.weight.value())
-  }
-}
-
-proof fn score_is_bounded(criteria: [Criterion], attributes: [Int]) {
-  require attributes.size == criteria.size
-  require every attribute in attributes { Int.min_value() <= attribute <= Int.max_value() }
-  claim -criteria.size * (1 << 126)
-    <= exact_score(criteria, attributes)
-    <= criteria.size * (1 << 126)
-
-  if criteria.size > 0 {
-    last = criteria.size - 1
-    score_is_bounded(criteria[..last], attributes[..last])
   }
 }
 

@@ -217,43 +217,6 @@ spec fn Ranking.works(self, slot: Slot, value: Int, item: Int, wanted: Int) -> B
   @allows(slot, value) and @position_if(slot, value, item) <= wanted
 }
 
-proof fn lines_give_position_if(ranking: Ranking, slot: Slot, lines: [ScoreLine], item: Int) {
-  require 0 <= item < lines.size, lines.size == ranking.items.size
-  require every at, line in lines {
-    line.slope == ranking.exact_slope(slot, at)
-      and line.intercept.value() == ranking.score_if(slot, 0, at)
-  }
-
-  claim every value: Int {
-    position_on(lines, item, ranking.ties, whole(value)) == ranking.position_if(slot, value, item)
-  } by {
-    prove every at, line in lines { line.at(whole(value)) == ranking.score_if(slot, value, at) }
-  }
-}
-
-// Returns each item's lead over this one, as their scores follow these lines. Scores are whole
-// numbers, so winning a tie is worth the same as one more point.
-fn leads_over(lines: [ScoreLine], item: Size, ties: Ties) -> List<search.Lead> {
-  proved require item < lines.size
-  claim every value: Int {
-    search.ahead_at(result, value) + 1 == position_on(lines, item, ties, whole(value))
-  }
-
-  ours = lines[item]
-  var leads = List<search.Lead>()
-  for rival, theirs in lines {
-    invariant every value: Int {
-      search.ahead_at(leads, value)
-        == range_list(0, rival).count(other => outranks_on(lines, other, item, ties, whole(value)))
-    }
-
-    intercept = theirs.intercept.sub(ours.intercept).add_int(Int(ties.favors(rival, item)))
-    leads.push(search.Lead { intercept, slope: theirs.slope - ours.slope })
-  }
-
-  leads
-}
-
 Change is Shown {
   fn text(self) -> Text {
     "{if @to > @from { "raise" } else { "lower" }} {@setting} from {@from} to {@to}, to be number {@position}"

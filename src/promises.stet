@@ -137,7 +137,7 @@ pub proof fn the_rank_map_comes_true(ranking: Ranking, item: Str, criterion: Tex
   require is_name(item), is_name(criterion), is_int(weight)
   claim if ranking.rank_map(item, criterion) returns map
       and ranking.with_value(:weight(criterion), weight) returns changed {
-    positions_at(map, Ratio { top: weight, bottom: 1 }) == [changed.position(item)]
+    positions_at(map, whole(weight)) == [changed.position(item)]
   }
 
   prediction_holds(ranking, item, :weight(criterion), weight)
@@ -161,8 +161,8 @@ pub proof fn items_trade_places(ranking: Ranking, criterion: Str, at: Size, weig
     column = ranking.criterion_index(criterion)
     (rising, falling) = (ranking.item_index(crossing.rising), ranking.item_index(crossing.falling))
     prove ranking.has_pair(crossings, rising, falling)
-    zero = Ratio { top: 0, bottom: 1 }
-    head_start = ranking.score_at(falling, column, zero) - ranking.score_at(rising, column, zero)
+    head_start =
+      ranking.score_at(falling, column, whole(0)) - ranking.score_at(rising, column, whole(0))
     rate = ranking.exact_merit(rising, column) - ranking.exact_merit(falling, column)
     a_gap_closes_once(head_start, rate, crossing.weight.value(), weight)
   }
@@ -183,7 +183,7 @@ pub proof fn crossings_are_changes_of_order(
   claim if ranking.crossings(criterion) returns crossings {
     column = ranking.criterion_index(criterion)
     if ranking.has_pair(crossings, item, rival) {
-      not ranking.is_above_at(item, rival, column, Ratio { top: 0, bottom: 1 })
+      not ranking.is_above_at(item, rival, column, whole(0))
     } else if ranking.is_above_at(item, rival, column, high) {
       ranking.is_above_at(item, rival, column, low)
     }

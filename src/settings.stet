@@ -7,12 +7,6 @@ pub type Setting is Json = weight(Text) | attribute(Text, Text)
 // The same, by their indexes.
 type Slot = weight(Size) | attribute(Size, Size)
 
-// As one setting varies, an item's score is `intercept + slope * value`.
-type ScoreLine { intercept: Integer, slope: i128 }
-  claim -(1 << 190) < @intercept.value() < 1 << 190
-  // So the difference between two slopes fits in an i128.
-  claim -(1 << 64) <= @slope <= 1 << 64
-
 // Returns a ranking in which one setting has a new value. This is how a suggestion is applied.
 pub fn Ranking.with_value(self, setting: Setting, value: Int) -> Ranking fails Problem {
   claim never panics
@@ -166,35 +160,6 @@ fn Ranking.current(self, slot: Slot) -> Int {
     :weight(column) => @criteria[column].weight
     :attribute(owner, column) => @items[owner].attributes[column]
   }
-}
-
-// Returns each item's score as a function of the value in a slot.
-fn Ranking.score_lines(self, slot: Slot) -> List<ScoreLine> {
-  proved require @has_slot(slot)
-  claim result.size == @items.size
-  claim every item, line in result {
-    line.slope == @exact_slope(slot, item) and line.intercept.value() == @score_if(slot, 0, item)
-  }
-
-  List.filled_by(@items.size, item => {
-    slope = match slot {
-      :weight(column) => @criteria[column].merit(@items[item].attributes[column])
-      :attribute(owner, column) => if owner == item { @criteria[column].points(1) } else { 0 }
-    }
-
-    ScoreLine { intercept: @score_without(item, slope * @current(slot)), slope }
-  })
-}
-
-// Returns a line's intercept. Its limit is proved here, since in the closures that make the lines,
-// that takes a longer search than a caller's release allows.
-fn Ranking.score_without(self, item: Size, share: i128) -> Integer {
-  proved require item < @items.size
-  claim result.value() == exact_score(@criteria, @items[item].attributes) - share
-  claim -(1 << 190) < result.value() < 1 << 190
-
-  proof score_is_bounded(@criteria, @items[item].attributes)
-  @scores[item].sub(Integer.from_i128(share))
 }
 
 // Returns the least and greatest values that a slot may be given, or none if it's locked. If it

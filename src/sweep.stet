@@ -78,7 +78,7 @@ spec fn Ranking.exact_merit(self, item: Int, column: Int) -> Int {
 
 // Whether one item starts level with another or behind it, and gains on it as the weight rises.
 spec fn Ranking.does_pass(self, rising: Int, falling: Int, column: Int) -> Bool {
-  not @is_above_at(rising, falling, column, Ratio { top: 0, bottom: 1 })
+  not @is_above_at(rising, falling, column, whole(0))
     and @exact_merit(rising, column) > @exact_merit(falling, column)
 }
 
@@ -111,13 +111,6 @@ spec fn Ranking.is_tie(self, crossing: Crossing, column: Int) -> Bool {
     and @item_index(crossing.rising) returns rising
     and @item_index(crossing.falling) returns falling
     and @score_at(rising, column, weight) == @score_at(falling, column, weight)
-}
-
-fn Ranking.weight_lines(self, column: Size) -> List<ScoreLine> {
-  proved require column < @criteria.size
-  claim @has_lines(result, column)
-
-  @score_lines(:weight(column))
 }
 
 // Returns none if the two lines are parallel, or would only meet at a negative weight.

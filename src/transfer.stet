@@ -94,16 +94,3 @@ fn Criterion.weight_limits(self) -> search.Interval? {
   (low, high) = try @allowed_weights.limits(least_weight)
   search.Interval { low, high }
 }
-
-// Returns each item's score as a function of the taker's weight, while the giver has the rest.
-fn Ranking.transfer_lines(self, pair: Pair) -> List<ScoreLine> {
-  proved require @is_pair(pair)
-  claim @has_transfer_lines(result, pair)
-
-  (giver, taker) = (@criteria[pair.giver], @criteria[pair.taker])
-  List.filled_by(@items.size, item => {
-    attributes = @items[item].attributes
-    slope = taker.merit(attributes[pair.taker]) - giver.merit(attributes[pair.giver])
-    ScoreLine { intercept: @score_without(item, slope * taker.weight), slope }
-  })
-}

@@ -1,34 +1,5 @@
-// Why a giver and taker's lines give true positions, and why their map can be cut off at the sum.
+// Why a giver and taker's map can be cut off at the sum of their weights.
 part of whyrank
-
-spec fn Ranking.has_transfer_lines(self, lines: [ScoreLine], pair: Pair) -> Bool {
-  @is_pair(pair) and lines.size == @items.size and every item, line in lines {
-    line.slope == @exact_merit(item, pair.taker) - @exact_merit(item, pair.giver)
-      and line.intercept.value() == @split_score(item, pair, whole(0))
-  }
-}
-
-proof fn line_gives_split_score(
-  ranking: Ranking,
-  pair: Pair,
-  lines: [ScoreLine],
-  item: Int,
-  weight: Ratio,
-) {
-  require ranking.has_transfer_lines(lines, pair), 0 <= item < lines.size
-  claim lines[item].at(weight) == ranking.split_score(item, pair, weight)
-}
-
-proof fn lines_give_split_position(ranking: Ranking, pair: Pair, lines: [ScoreLine], item: Int) {
-  require ranking.has_transfer_lines(lines, pair), 0 <= item < lines.size
-  claim every weight: Ratio {
-    position_on(lines, item, ranking.ties, weight) == ranking.split_position(item, pair, weight)
-  } by {
-    prove every at, line in lines { line.at(weight) == ranking.split_score(at, pair, weight) } by {
-      line_gives_split_score(ranking, pair, lines, at, weight)
-    }
-  }
-}
 
 proof fn stays_begun(bound: Bound, low: Ratio, high: Ratio) {
   claim if bound.has_begun(low) and not high.is_below(low) { bound.has_begun(high) }
