@@ -11,7 +11,7 @@ pub module
 // multiplies and divides long numbers by halves. Nothing here is recursive.
 must only panic explicitly
 
-part src/explain, src/settings, src/score_lines, src/sweep, src/rank_map, src/adjust
+part src/explain, src/settings, src/limits, src/score_lines, src/sweep, src/rank_map, src/adjust
 part src/transfer, src/find_transfer, src/transfer_map
 part src/promises, src/transfer_promises
 part proofs/standings, proofs/score_lines, proofs/sweep, proofs/stretches, proofs/rank_map

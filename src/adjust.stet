@@ -12,6 +12,11 @@ pub data Change is Json { setting: Setting, from: Int, to: Int, position: Int }
 
 pub data Adjustment is Json { setting: Setting, outcome: Outcome }
 
+// A slot to search, with its limits. They're passed along and not looked up by each search, since
+// `limits` reads all of an item's locks, and to do that for each attribute would take quadratic
+// time.
+type Dial { slot: Slot, limits: Limits }
+
 // Returns the allowed value of one setting that's nearest to its current one and puts the item at
 // the wanted position or better. Of two that are equally near, it's the lower. The setting may be
 // any weight, or any item's attribute.
@@ -24,7 +29,7 @@ pub fn Ranking.adjust(self, item: Str, wanted: Int, setting: Setting) -> Outcome
   at = @item_index(item)
   slot = @slot(setting)
   if wanted < 1 { fail :no_such_position(wanted) }
-  @outcome(at, wanted, slot, @limits(slot))
+  @outcome(at, wanted, Dial { slot, limits: @limits(slot) })
 }
 
 // Tries each weight, and each of the item's own attributes. The changes come first, from the
@@ -57,9 +62,9 @@ pub fn Ranking.adjustments(self, item: Str, wanted: Int) -> List<Adjustment> fai
   if wanted < 1 { fail :no_such_position(wanted) }
 
   var adjustments = List<Adjustment>()
-  for (slot, limits) in @slots_open_to(owner) {
-    outcome = @outcome(owner, wanted, slot, limits)
-    adjustments.push(Adjustment { setting: @setting(slot), outcome })
+  for dial in @dials_open_to(owner) {
+    outcome = @outcome(owner, wanted, dial)
+    adjustments.push(Adjustment { setting: @setting(dial.slot), outcome })
   }
 
   // Saying where each criterion's two settings are saves the prover a long search for them.
@@ -115,46 +120,50 @@ pub fn Change.distance(self) -> i128 {
   search.distance(@from, @to)
 }
 
-fn Ranking.outcome(self, item: Size, wanted: Int, slot: Slot, limits: (Int, Int)?) -> Outcome {
-  proved require item < @items.size and wanted >= 1 and @has_slot(slot) and limits == @limits(slot)
-  claim @answers(result, item, wanted, @setting(slot))
+fn Ranking.outcome(self, item: Size, wanted: Int, dial: Dial) -> Outcome {
+  proved require item < @items.size and wanted >= 1
+  proved require @has_slot(dial.slot) and dial.limits == @limits(dial.slot)
+  claim @answers(result, item, wanted, @setting(dial.slot))
 
   if @position_of(item) <= wanted { return :already_there }
 
-  (low, high) = limits else return :locked
-  if low > high { return :impossible }
+  if dial.limits is :locked { return :locked }
+  :within(values) = dial.limits else return :impossible
 
+  slot = dial.slot
   from = @current(slot)
   lines = @score_lines(slot)
   proof lines_give_position_if(self, slot, lines, item)
   leads = leads_over(lines, item, @ties)
-  found =
-    search.nearest(leads, search.Interval { low, high }, from, wanted - 1) else return :impossible
+  found = search.nearest(leads, values, from, wanted - 1) else return :impossible
 
   :change(Change { setting: @setting(slot), from, to: found.value, position: found.ahead + 1 })
 }
 
-// Returns each weight and then each of the item's attributes, with its limits.
-fn Ranking.slots_open_to(self, item: Size) -> List<(Slot, (Int, Int)?)> {
+// Returns each weight and then each of the item's attributes, and reads its locks just once.
+fn Ranking.dials_open_to(self, item: Size) -> List<Dial> {
   proved require item < @items.size
   claim result.size == 2 * @criteria.size
-  claim every at, each in result {
-    each.0
+  claim every at, dial in result {
+    dial.slot
         == if at < @criteria.size {
           Slot.weight(at)
         } else {
           Slot.attribute(item, at - @criteria.size)
         }
-      and each.1 == @limits(each.0)
+      and dial.limits == @limits(dial.slot)
   }
 
-  // `limits` would search all of the item's locks again for each attribute.
   locked = Set.of(@items[item].locked)
-  weights =
-    List.filled_by(@criteria.size, column => (Slot.weight(column), @limits(:weight(column))))
+  weights = List.filled_by(@criteria.size, column => Dial {
+    slot: :weight(column),
+    limits: @limits(:weight(column)),
+  })
+
   attributes = List.filled_by(@criteria.size, column => {
     criterion = @criteria[column]
-    (Slot.attribute(item, column), criterion.attribute_limits(locked.has(criterion.name)))
+    limits = criterion.attribute_limits(locked.has(criterion.name))
+    Dial { slot: :attribute(item, column), limits }
   })
 
   weights + attributes

@@ -136,11 +136,13 @@ fn Ranking.transfer_outcome(
   if @position_of(item) <= wanted { return :already_there }
 
   (giver, taker) = (@criteria[pair.giver], @criteria[pair.taker])
-  giver_limits = giver.weight_limits() else return :locked
-  taker_limits = taker.weight_limits() else return :locked
+  (giver_limits, taker_limits) = (giver.transfer_limits(), taker.transfer_limits())
+  if giver_limits is :locked or taker_limits is :locked { return :locked }
+  :within(lowered) = giver_limits else return :impossible
+  :within(raised) = taker_limits else return :impossible
 
-  fewest = max(1, max(giver.weight - giver_limits.high, taker_limits.low - taker.weight))
-  most = min(giver.weight - giver_limits.low, taker_limits.high - taker.weight)
+  fewest = max(1, max(giver.weight - lowered.high, raised.low - taker.weight))
+  most = min(giver.weight - lowered.low, raised.high - taker.weight)
   if fewest > most { return :impossible }
 
   // The search is over the taker's new weight.

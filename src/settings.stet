@@ -1,4 +1,4 @@
-// The numbers that can be changed, what they may be changed to, and making a change.
+// The numbers that can be changed, and making a change.
 part of whyrank
 
 // `:weight(criterion)` or `:attribute(item, criterion)`, by their names.
@@ -15,8 +15,9 @@ pub fn Ranking.with_value(self, setting: Setting, value: Int) -> Ranking fails P
   claim if succeeds { @becomes(result, @slot(setting), value) }
 
   slot = @slot(setting)
-  (low, high) = @limits(slot) else fail :locked(setting)
-  if not (low <= value <= high) { fail :not_allowed(setting, value) }
+  limits = @limits(slot)
+  if limits is :locked { fail :locked(setting) }
+  if not limits.has(value) { fail :not_allowed(setting, value) }
 
   var criteria = @criteria, items = @items
   match slot {
@@ -160,56 +161,6 @@ fn Ranking.current(self, slot: Slot) -> Int {
     :weight(column) => @criteria[column].weight
     :attribute(owner, column) => @items[owner].attributes[column]
   }
-}
-
-// Returns the least and greatest values that a slot may be given, or none if it's locked. If it
-// isn't locked and yet no value is allowed, the least is above the greatest.
-fn Ranking.limits(self, slot: Slot) -> (Int, Int)? {
-  proved require @has_slot(slot)
-
-  match slot {
-    :weight(column) => {
-      (low, high) = try @criteria[column].allowed_weights.limits(least_weight)
-
-      // With every weight at 0, all the items would tie, and nothing would be ranked.
-      (if @are_other_weights_zero(column) { max(low, 1) } else { low }, high)
-    }
-    :attribute(owner, column) => {
-      criterion = @criteria[column]
-      criterion.attribute_limits(@items[owner].locked.has(criterion.name))
-    }
-  }
-}
-
-fn Ranking.are_other_weights_zero(self, column: Size) -> Bool {
-  proved require column < @criteria.size
-  claim result == not @has_weight_besides(column)
-
-  @positive_weight_count == Int(@criteria[column].weight > 0)
-}
-
-fn Criterion.attribute_limits(self, is_locked_by_item: Bool) -> (Int, Int)? {
-  if is_locked_by_item { none } else { @allowed_attributes.limits(Int.min_value()) }
-}
-
-// `least` is the lower limit where the caller gave none.
-fn Allowed.limits(self, least: Int) -> (Int, Int)? {
-  match self {
-    :free => (least, Int.max_value())
-    :locked => none
-    :at_least(low) => (low, Int.max_value())
-    :at_most(high) => (least, high)
-    :between(low, high) => (low, high)
-  }
-}
-
-fn Allowed.is_sound(self, least: Int) -> Bool {
-  (low, high) = @limits(least) else return true
-  least <= low <= high
-}
-
-fn Criterion.has_sound_limits(self) -> Bool {
-  @allowed_weights.is_sound(least_weight) and @allowed_attributes.is_sound(Int.min_value())
 }
 
 Setting is Shown {

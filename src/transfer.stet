@@ -17,8 +17,9 @@ pub fn Ranking.with_transfer(self, giver: Str, taker: Str, points: Int) -> Ranki
   if points < 1 { fail :too_few_points(points) }
 
   (giving, taking) = (@criteria[pair.giver], @criteria[pair.taker])
-  giver_limits = giving.weight_limits() else fail :locked(:weight(giver))
-  taker_limits = taking.weight_limits() else fail :locked(:weight(taker))
+  (giver_limits, taker_limits) = (giving.transfer_limits(), taking.transfer_limits())
+  if giver_limits is :locked { fail :locked(:weight(giver)) }
+  if taker_limits is :locked { fail :locked(:weight(taker)) }
 
   lowered = giving.weight - points
   if not giver_limits.has(lowered) { fail :not_allowed(:weight(giver), lowered) }
@@ -84,13 +85,4 @@ fn Ranking.pair(self, giver: Str, taker: Str) -> Pair fails Problem {
   pair = Pair { giver: @criterion_index(giver), taker: @criterion_index(taker) }
   if pair.giver == pair.taker { fail :same_criterion(giver) }
   pair
-}
-
-// Returns where a transfer may leave this weight, or none if it's locked. Unlike `Ranking.limits`,
-// this lets the last weight be 0, since the taker then has its points.
-fn Criterion.weight_limits(self) -> search.Interval? {
-  proved require @has_sound_limits()
-
-  (low, high) = try @allowed_weights.limits(least_weight)
-  search.Interval { low, high }
 }
