@@ -300,6 +300,10 @@ fn check_items(items: [Item], criteria: [Criterion]) fails Problem {
   }
 }
 
+fn check_wanted(wanted: Int) fails Problem {
+  if wanted < 1 { fail :no_such_position(wanted) }
+}
+
 fn scored(take criteria: List<Criterion>, take items: List<Item>, ties: Ties) -> Ranking {
   proved require not criteria.is_empty()
   proved require has_distinct_names(criteria, items)

@@ -28,7 +28,7 @@ pub fn Ranking.adjust(self, item: Str, wanted: Int, setting: Setting) -> Outcome
 
   at = @item_index(item)
   slot = @slot(setting)
-  if wanted < 1 { fail :no_such_position(wanted) }
+  check_wanted(wanted)
   @outcome(at, wanted, Dial { slot, limits: @limits(slot) })
 }
 
@@ -59,7 +59,7 @@ pub fn Ranking.adjustments(self, item: Str, wanted: Int) -> List<Adjustment> fai
   }
 
   owner = @item_index(item)
-  if wanted < 1 { fail :no_such_position(wanted) }
+  check_wanted(wanted)
 
   var adjustments = List<Adjustment>()
   for dial in @dials_open_to(owner) {

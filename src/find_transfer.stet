@@ -119,7 +119,7 @@ pub fn Ranking.smallest_transfer(self, item: Str, wanted: Int, step: Int = 1) ->
 }
 
 fn check_wanted_and_step(wanted: Int, step: Int) fails Problem {
-  if wanted < 1 { fail :no_such_position(wanted) }
+  check_wanted(wanted)
   if step < 1 { fail :step_too_small(step) }
 }
 
