@@ -1,12 +1,8 @@
 // Asking which transfer would lift an item.
 import whyrank { Allowed, Criterion, Item, Ranking, TransferOption }
+import ./answers { points_for }
 import ./model { World }
-import ./samples { only_price_counts, plane, tender }
-
-// Returns the points that put b first.
-fn points_for(ranking: Ranking, giver: Str, taker: Str) -> Int? {
-  if ranking.find_transfer("b", 1, giver, taker) is :transfer(found) { found.points } else { none }
-}
+import ./samples { plane, shop, tender }
 
 test "just enough points are moved" {
   expect "{tender().find_transfer("b", 1, "price", "quality")}"
@@ -53,7 +49,7 @@ test "a transfer may be of as many points as an Int holds" {
 }
 
 test "a bad question is refused, even for an item that's already there" {
-  (ranking, item) = (only_price_counts(), each("a", "b"))
+  (ranking, item) = (shop(quality_weight: 0), each("a", "b"))
   expect ranking.find_transfer("z", 1, "price", "quality") fails :unknown_item("z")
   expect ranking.find_transfer(item, 1, "size", "quality") fails :unknown_criterion("size")
   expect ranking.find_transfer(item, 1, "price", "size") fails :unknown_criterion("size")
@@ -131,7 +127,7 @@ test "the locked come last, so the smallest is locked only if they all are" {
 }
 
 test "the smallest transfer may take all of the only weight above 0" {
-  expect "{only_price_counts().smallest_transfer("a", 1)}"
+  expect "{shop(quality_weight: 0).smallest_transfer("a", 1)}"
     == "move 2 from price (2 to 0) to quality (0 to 2), to be number 1"
 }
 

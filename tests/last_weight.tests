@@ -1,27 +1,13 @@
 // A weight can't be set to 0 while every other weight is 0.
 import whyrank { Allowed, Criterion, Item, Ranking, Ties }
+import ./answers { standings_of }
 import ./model { World }
-import ./samples { plane }
-
-// Item a is dearer than b, and better.
-fn shop(quality_weight: Int, ties: Ties = :listed_first) -> Ranking {
-  criteria = [
-    Criterion { name: "price", weight: 2, better: :lower },
-    Criterion { name: "quality", weight: quality_weight },
-  ]
-
-  items = [Item { name: "a", attributes: [700, 9] }, Item { name: "b", attributes: [500, 5] }]
-  Ranking.new(criteria, items, ties)
-}
+import ./samples { plane, shop }
 
 // Item a trails on the only criterion, and would win the tie if its weight were 0.
 fn one_criterion(allowed_weights: Allowed) -> Ranking {
   x = Criterion { name: "x", weight: 1, allowed_weights, allowed_attributes: :locked }
   Ranking.new([x], [Item { name: "a", attributes: [1] }, Item { name: "b", attributes: [9] }])
-}
-
-fn scores(ranking: Ranking) -> List<Text> {
-  ranking.standings().map(each => "{each.item} {each.score}")
 }
 
 test "a useful change is suggested, and not switching off the last weight" {
@@ -42,7 +28,7 @@ test "the last weight may be lowered, but not to 0" {
   expect ranking.with_value(:weight("price"), 0) fails :not_allowed(:weight("price"), 0)
   expect ranking.with_value(:weight("price"), 0) fails problem
     and "{problem}" == "the weight of price isn't allowed to be 0"
-  expect scores(ranking.with_value(:weight("price"), 1)) == ["b -500", "a -700"]
+  expect standings_of(ranking.with_value(:weight("price"), 1)) == ["1 b -500", "2 a -700"]
 }
 
 test "the last weight's map, crossings and winner's range still begin at 0" {
@@ -56,7 +42,7 @@ test "the last weight's map, crossings and winner's range still begin at 0" {
 test "a weight may go to 0 while another is above 0" {
   expect "{shop(1).smallest_change("a", 1)}"
     == "lower the weight of price from 2 to 0, to be number 1"
-  expect scores(shop(1).with_value(:weight("price"), 0)) == ["a 9", "b 5"]
+  expect standings_of(shop(1).with_value(:weight("price"), 0)) == ["1 a 9", "2 b 5"]
 }
 
 test "which weight is the last follows each change" {

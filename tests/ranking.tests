@@ -1,21 +1,18 @@
 import whyrank { Criterion, Item, Ranking }
+import ./answers { standings_of }
 import ./model { World }
 import ./samples { flats, plane }
 
-fn lines(ranking: Ranking) -> List<Text> {
-  ranking.standings().map(each => "{each.position} {each.item} {each.score}")
-}
-
 test "the highest score is first" {
-  expect lines(flats()) == ["1 Harbor 25", "2 Garden 21", "3 Loft 14", "4 Cellar 5"]
+  expect standings_of(flats()) == ["1 Harbor 25", "2 Garden 21", "3 Loft 14", "4 Cellar 5"]
   expect flats().position("Loft") == 3
 }
 
 test "each rule for ties gives its own positions" {
   points = [(0, 0), (2, 1), (1, 2), (5, 5)]
-  expect lines(plane((1, 1), points, :listed_first)) == ["1 d 10", "2 b 3", "3 c 3", "4 a 0"]
-  expect lines(plane((1, 1), points, :share_better)) == ["1 d 10", "2 b 3", "2 c 3", "4 a 0"]
-  expect lines(plane((1, 1), points, :share_worse)) == ["1 d 10", "3 b 3", "3 c 3", "4 a 0"]
+  expect standings_of(plane((1, 1), points, :listed_first)) == ["1 d 10", "2 b 3", "3 c 3", "4 a 0"]
+  expect standings_of(plane((1, 1), points, :share_better)) == ["1 d 10", "2 b 3", "2 c 3", "4 a 0"]
+  expect standings_of(plane((1, 1), points, :share_worse)) == ["1 d 10", "3 b 3", "3 c 3", "4 a 0"]
 }
 
 test "scores beyond 128 bits are exact" {
@@ -27,7 +24,7 @@ test "scores beyond 128 bits are exact" {
     Item { name: "b", attributes: [least, least, least] },
   ]
 
-  expect lines(Ranking.new(criteria, items)) == [
+  expect standings_of(Ranking.new(criteria, items)) == [
     "1 b 255211775190703847569860839463261831168",
     "2 a 255211775190703847560637467426407055361",
   ]
@@ -53,7 +50,7 @@ test "positions and standings agree with the model" (world: World) {
   for at, item in model.items { expect ranking.position(item.name) == model.position(at) }
 
   order = List.filled_by(model.items.size, at => at).sorted_by(at => (-model.score(at), at))
-  expect lines(ranking) == order.map(at => {
+  expect standings_of(ranking) == order.map(at => {
     "{model.position(at)} {model.items[at].name} {model.score(at)}"
   })
 }

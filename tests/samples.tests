@@ -71,12 +71,13 @@ pub fn tender(
   Ranking.new(criteria, items, ties)
 }
 
-pub fn only_price_counts() -> Ranking {
+// Item a is dearer than b, and better. With a `quality_weight` of 0, only price counts.
+pub fn shop(quality_weight: Int, ties: Ties = :listed_first) -> Ranking {
   criteria = [
     Criterion { name: "price", weight: 2, better: :lower },
-    Criterion { name: "quality", weight: 0 },
+    Criterion { name: "quality", weight: quality_weight },
   ]
 
   items = [Item { name: "a", attributes: [700, 9] }, Item { name: "b", attributes: [500, 5] }]
-  Ranking.new(criteria, items)
+  Ranking.new(criteria, items, ties)
 }

@@ -1,16 +1,8 @@
 // Asking for transfers in round numbers.
 import whyrank { Criterion, Item, Ranking, TransferOption }
+import ./answers { points_for, standings_of }
 import ./model { Model, World }
 import ./samples { plane, tender }
-
-// Returns the points that put b first, or none if that's impossible.
-fn points_for(ranking: Ranking, giver: Str, taker: Str, step: Int) -> Int? {
-  match ranking.find_transfer("b", 1, giver, taker, step) {
-    :transfer(found) => found.points
-    :impossible => none
-    :already_there | :locked => panic("there was nothing to search for")
-  }
-}
 
 test "the points are rounded up to a multiple of the step" {
   expect "{tender().find_transfer("b", 1, "price", "quality", step: 5)}"
@@ -95,8 +87,8 @@ test "a step may be as large as an Int, and so may the number of steps" {
 test "the smallest transfer is rounded too, and can be made" {
   expect "{tender().smallest_transfer("b", 1, step: 5)}"
     == "move 15 from price (50 to 35) to quality (30 to 45), to be number 1"
-  standings = tender().with_transfer("price", "quality", 15).standings()
-  expect standings.map(each => "{each.item} {each.score}") == ["b 7475", "a 7250", "c 7150"]
+  expect standings_of(tender().with_transfer("price", "quality", 15))
+    == ["1 b 7475", "2 a 7250", "3 c 7150"]
 
   expect tender().smallest_transfer("b", 1) is :transfer(found) and found.points == 11
   expect tender().smallest_transfer("b", 1, step: 1) == tender().smallest_transfer("b", 1)

@@ -1,19 +1,16 @@
 // Making a transfer.
 import whyrank { Ranking }
+import ./answers { standings_of }
 import ./model { World }
-import ./samples { only_price_counts, plane, tender }
+import ./samples { plane, shop, tender }
 
 fn weights_of(ranking: Ranking) -> List<Int> { ranking.criteria.map(each => each.weight) }
 
-fn scores_of(ranking: Ranking) -> List<Text> {
-  ranking.standings().map(each => "{each.item} {each.score}")
-}
-
 test "a transfer moves points between two weights, and scores the items again" {
-  expect scores_of(tender()) == ["a 7700", "b 7250", "c 7000"]
+  expect standings_of(tender()) == ["1 a 7700", "2 b 7250", "3 c 7000"]
   changed = tender().with_transfer("price", "quality", 11)
   expect weights_of(changed) == [39, 41, 20]
-  expect scores_of(changed) == ["b 7415", "a 7370", "c 7110"]
+  expect standings_of(changed) == ["1 b 7415", "2 a 7370", "3 c 7110"]
 }
 
 test "a weight that's outside its limits has to end inside them" {
@@ -24,13 +21,13 @@ test "a weight that's outside its limits has to end inside them" {
 }
 
 test "the only weight above 0 may give away all of its points, and no more" {
-  ranking = only_price_counts()
-  expect scores_of(ranking.with_transfer("price", "quality", 2)) == ["a 18", "b 10"]
+  ranking = shop(quality_weight: 0)
+  expect standings_of(ranking.with_transfer("price", "quality", 2)) == ["1 a 18", "2 b 10"]
   expect ranking.with_transfer("price", "quality", 3) fails :not_allowed(:weight("price"), -1)
 }
 
 test "a transfer needs a point or more, and two criteria" {
-  ranking = only_price_counts()
+  ranking = shop(quality_weight: 0)
   expect ranking.with_transfer("price", "quality", 0) fails :too_few_points(0)
   expect ranking.with_transfer("price", "quality", -1) fails :too_few_points(-1)
   expect ranking.with_transfer("price", "price", 1) fails :same_criterion("price")

@@ -1,6 +1,6 @@
 // A giver and taker's rank map and winner's range. wide.tests checks them against a model.
 import whyrank { Allowed, Ranking }
-import ./samples { only_price_counts, plane, tender }
+import ./samples { plane, shop, tender }
 
 fn map_of_b(ranking: Ranking, giver: Str, taker: Str) -> List<Text> {
   ranking.transfer_rank_map("b", giver, taker).map(stretch => "{stretch}")
@@ -74,7 +74,7 @@ test "there may be no winner" {
 }
 
 test "unknown names are refused, and so is one criterion as both giver and taker" {
-  ranking = only_price_counts()
+  ranking = shop(quality_weight: 0)
   expect ranking.transfer_rank_map("z", "price", "quality") fails :unknown_item("z")
   expect ranking.transfer_rank_map("a", "size", "quality") fails :unknown_criterion("size")
   expect ranking.transfer_rank_map("a", "price", "price") fails :same_criterion("price")
