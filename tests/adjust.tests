@@ -1,6 +1,6 @@
 import whyrank { Adjustment, Criterion, Item, Outcome, Ranking, Setting, Ties }
-import ./model { World }
 import ./samples { flats, plane }
+import ./worlds { World }
 
 fn new_value(ranking: Ranking, item: Str, wanted: Int, setting: Setting) -> Int? {
   if ranking.adjust(item, wanted, setting) is :change(change) { change.to } else { none }

@@ -1,6 +1,7 @@
 import whyrank { Lead, Points }
-import ./model { Model, World }
+import ./model { Model }
 import ./samples { flats, plane }
+import ./worlds { World }
 
 test "an explanation says where each rival gains its lead" {
   expect "{flats().explain("Cellar")}" == """

@@ -1,8 +1,8 @@
 // Asking which transfer would lift an item.
 import whyrank { Allowed, Criterion, Item, Ranking, TransferOption }
 import ./answers { points_for }
-import ./model { World }
 import ./samples { plane, shop, tender }
+import ./worlds { World }
 
 test "just enough points are moved" {
   expect "{tender().find_transfer("b", 1, "price", "quality")}"

@@ -1,9 +1,8 @@
 import big { Integer }
 import json { Json }
 import whyrank { Crossing, Fraction, Ranking }
-import ./model { World }
 import ./samples { flats, plane }
-import ./wide { WideWorld }
+import ./worlds { WideWorld, World }
 
 fn check_round_trip<T: Json + Equal + Owned>(answer: T) {
   expect json.decode<T>(json.encode(answer)) == answer

@@ -1,8 +1,8 @@
 // A weight can't be set to 0 while every other weight is 0.
 import whyrank { Allowed, Criterion, Item, Ranking, Ties }
 import ./answers { standings_of }
-import ./model { World }
 import ./samples { plane, shop }
+import ./worlds { World }
 
 // Item a trails on the only criterion, and would win the tie if its weight were 0.
 fn one_criterion(allowed_weights: Allowed) -> Ranking {

@@ -1,53 +1,10 @@
 // A slow, plain model of a ranking, for small numbers. It calls none of the package's functions.
 import whyrank {
-  Allowed, Better, Change, Criterion, Fraction, Item, Outcome, Ranking, Setting, Ties, Transfer,
+  Allowed, Change, Criterion, Fraction, Item, Outcome, Ranking, Setting, Ties, Transfer,
   TransferOutcome, WeightChange,
 }
 
-// The numbers are small so that ties, and several crossings at one weight, are common.
-pub type Attribute = Int where -3 <= it <= 3
-pub type Weight = Int where 0 <= it <= 4
-
-pub type Limit = free | locked | at_least(Weight) | at_most(Weight) | between(Weight, Weight)
-
-pub data Column { weight: Weight, better: Better, weights: Limit, attributes: Limit }
-pub data Row { attributes: [Attribute; 3], has_lock: Bool }
-
-// What the tests generate.
-pub data World { columns: [Column; 3], rows: List<Row>, ties: Ties } where rows.size <= 7
-
-// In a World, no two items trade places beyond this weight.
-pub const last_crossing = 48
-
 pub data Model { criteria: List<Criterion>, items: List<Item>, ties: Ties }
-
-pub fn World.model(self) -> Model {
-  criteria = List.filled_by(3, at => Criterion {
-    name: "criterion {at}",
-    weight: @columns[at].weight,
-    better: @columns[at].better,
-    allowed_weights: allowed(@columns[at].weights, 0),
-    allowed_attributes: allowed(@columns[at].attributes, -2),
-  })
-
-  items = List.filled_by(@rows.size, at => Item {
-    name: "item {at}",
-    attributes: @rows[at].attributes.map(attribute => Int(attribute)),
-    locked: if @rows[at].has_lock { ["criterion {at % 3}"] } else { [] },
-  })
-
-  Model { criteria, items, ties: @ties }
-}
-
-fn allowed(limit: Limit, offset: Int) -> Allowed {
-  match limit {
-    :free => :free
-    :locked => :locked
-    :at_least(low) => :at_least(offset + low)
-    :at_most(high) => :at_most(offset + high)
-    :between(low, width) => :between(offset + low, offset + low + width)
-  }
-}
 
 pub fn Model.ranking(self) -> Ranking { Ranking.new(@criteria, @items, @ties) }
 

@@ -1,6 +1,7 @@
 import whyrank { Fraction, Ranking, Ties }
-import ./model { Model, World, last_crossing, parts }
+import ./model { Model, parts }
 import ./samples { flats, plane }
+import ./worlds { World, last_crossing }
 
 fn map_of(ranking: Ranking, item: Str, criterion: Str) -> List<Text> {
   ranking.rank_map(item, criterion).map(stretch => "{stretch}")

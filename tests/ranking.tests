@@ -1,7 +1,7 @@
 import whyrank { Criterion, Item, Ranking }
 import ./answers { standings_of }
-import ./model { World }
 import ./samples { flats, plane }
+import ./worlds { World }
 
 test "the highest score is first" {
   expect standings_of(flats()) == ["1 Harbor 25", "2 Garden 21", "3 Loft 14", "4 Cellar 5"]

@@ -1,6 +1,6 @@
 import whyrank { Allowed, Criterion, Item, Ranking }
-import ./model { World }
 import ./samples { flats }
+import ./worlds { World }
 
 test "a new weight or attribute moves the item" {
   expect flats().with_value(:weight("light"), 5).position("Loft") == 1

@@ -1,8 +1,9 @@
 // Asking for transfers in round numbers.
 import whyrank { Criterion, Item, Ranking, TransferOption }
 import ./answers { points_for, standings_of }
-import ./model { Model, World }
+import ./model { Model }
 import ./samples { plane, tender }
+import ./worlds { World }
 
 test "the points are rounded up to a multiple of the step" {
   expect "{tender().find_transfer("b", 1, "price", "quality", step: 5)}"

@@ -1,6 +1,7 @@
 import whyrank { Crossing, Ties }
-import ./model { World, last_crossing, parts }
+import ./model { parts }
 import ./samples { flats, plane }
+import ./worlds { World, last_crossing }
 
 fn texts(crossings: [Crossing]) -> List<Text> { crossings.map(crossing => "{crossing}") }
 

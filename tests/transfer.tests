@@ -1,8 +1,8 @@
 // Making a transfer.
 import whyrank { Ranking }
 import ./answers { standings_of }
-import ./model { World }
 import ./samples { plane, shop, tender }
+import ./worlds { World }
 
 fn weights_of(ranking: Ranking) -> List<Int> { ranking.criteria.map(each => each.weight) }
 

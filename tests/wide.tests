@@ -4,7 +4,8 @@
 import big { Integer }
 import random
 import whyrank { Better, Bound, Criterion, Fraction, Item, Span, Ties }
-import ./model { Model, World }
+import ./model { Model }
+import ./worlds { WideWorld, World }
 
 // The bottom is positive. It needn't be in lowest terms.
 data Ratio { top: Integer, bottom: Integer }
@@ -187,47 +188,6 @@ fn check_crossings(model: Model, column: Int) {
       }
     }
   }
-}
-
-// Most numbers are close to one of a few landmarks, so that even huge ones often tie.
-type Offset = Int where 0 <= it <= 2
-type Weight = small(Offset) | half(Offset) | greatest(Offset) | other(u64)
-data Attribute { size: Weight, is_negative: Bool }
-
-fn Weight.number(self) -> Int {
-  match self {
-    :small(offset) => offset
-    :half(offset) => Int.max_value() / 2 + offset
-    :greatest(offset) => Int.max_value() - offset
-    :other(bits) => Int(bits >> 1)
-  }
-}
-
-fn Attribute.number(self) -> Int {
-  if @is_negative { -1 - @size.number() } else { @size.number() }
-}
-
-const most_criteria = 5
-
-pub data WideWorld {
-  columns: List<(Weight, Better)>,
-  rows: List<[Attribute; most_criteria]>,
-  ties: Ties,
-} where 1 <= columns.size <= most_criteria and rows.size <= 6
-
-pub fn WideWorld.model(self) -> Model {
-  criteria = List.filled_by(@columns.size, at => Criterion {
-    name: "criterion {at}",
-    weight: @columns[at].0.number(),
-    better: @columns[at].1,
-  })
-
-  items = List.filled_by(@rows.size, at => Item {
-    name: "item {at}",
-    attributes: @rows[at][..@columns.size].map(attribute => attribute.number()),
-  })
-
-  Model { criteria, items, ties: @ties }
 }
 
 test "rank maps are right at every weight, on numbers that span the Ints" (
