@@ -1,8 +1,8 @@
 // Asking which transfer would lift an item.
-import whyrank { Allowed, Criterion, Item, Ranking, TransferOption }
+import whyrank { Allowed, Criterion, Item, Ranking }
 import ./answers { points_for }
 import ./samples { plane, shop, tender }
-import ./worlds { World }
+import ./worlds { Extra, World }
 
 test "just enough points are moved" {
   expect "{tender().find_transfer("b", 1, "price", "quality")}"
@@ -55,20 +55,6 @@ test "a bad question is refused, even for an item that's already there" {
   expect ranking.find_transfer(item, 1, "price", "size") fails :unknown_criterion("size")
   expect ranking.find_transfer(item, each(0, 1), "price", "price") fails :same_criterion("price")
   expect ranking.find_transfer(item, 0, "price", "quality") fails :no_such_position(0)
-}
-
-test "each answer is the one that trying every number of points finds" (world: World) {
-  model = world.model()
-  ranking = model.ranking()
-  for at, item in model.items {
-    for wanted in 1..=model.position(at) {
-      for (giver, taker) in model.pairs() {
-        (from, to) = (model.criteria[giver].name, model.criteria[taker].name)
-        expect ranking.find_transfer(item.name, wanted, from, to)
-          == model.find_transfer(at, wanted, giver, taker)
-      }
-    }
-  }
 }
 
 fn list_for(ranking: Ranking, item: Str) -> List<Text> {
@@ -146,26 +132,44 @@ test "with one criterion, even a locked one, there's no transfer to make" {
   expect ranking.smallest_transfer("z", 1) fails :unknown_item("z")
 }
 
-test "the list and the smallest are the model's, and each transfer works" (world: World) {
-  model = world.model()
+test "each answer is the one that trying every multiple of the step finds" (
+  world: World,
+  extra: [Extra; 3],
+) {
+  model = each(world.model(), world.heavier_model(extra))
+  ranking = model.ranking()
+  for at, item in model.items {
+    for wanted in 1..=model.position(at) {
+      for (giver, taker) in model.pairs() {
+        (from, to) = (model.criteria[giver].name, model.criteria[taker].name)
+        for step in [1, 2, 3, 5] {
+          expected = model.find_transfer(at, wanted, giver, taker, step)
+          expect ranking.find_transfer(item.name, wanted, from, to, step) == expected
+          if step == 1 {
+            expect ranking.find_transfer(item.name, wanted, from, to) == expected
+          }
+        }
+      }
+    }
+  }
+}
+
+test "the list and the smallest are the model's, and each transfer works" (
+  world: World,
+  extra: [Extra; 3],
+) {
+  model = each(world.model(), world.heavier_model(extra))
+  step = each(1, 2, 3)
   ranking = model.ranking()
   for at, item in model.items {
     for wanted in 1..model.position(at) {
-      all = model.pairs().map(((giver, taker)) => TransferOption {
-        giver: model.criteria[giver].name,
-        taker: model.criteria[taker].name,
-        outcome: model.find_transfer(at, wanted, giver, taker),
-      })
-
-      // No weight in a World has more than 4 points to give.
-      helpful = [1, 2, 3, 4].flat_map(
-        points => all.filter(each => each.outcome is :transfer(found) and found.points == points)
-      )
-      expected = helpful
-        + all.filter(each => each.outcome is :impossible)
-        + all.filter(each => each.outcome is :locked)
-      expect ranking.transfers(item.name, wanted) == expected
-      expect ranking.smallest_transfer(item.name, wanted) == expected[0].outcome
+      expected = model.transfers(at, wanted, step)
+      expect ranking.transfers(item.name, wanted, step) == expected
+      expect ranking.smallest_transfer(item.name, wanted, step) == expected[0].outcome
+      if step == 1 {
+        expect ranking.transfers(item.name, wanted) == expected
+        expect ranking.smallest_transfer(item.name, wanted) == expected[0].outcome
+      }
 
       for option in expected {
         :transfer(found) = option.outcome else continue

@@ -1,7 +1,7 @@
 // A slow, plain model of a ranking, for small numbers. It calls none of the package's functions.
 import whyrank {
   Allowed, Change, Criterion, Fraction, Item, Outcome, Ranking, Setting, Ties, Transfer,
-  TransferOutcome, WeightChange,
+  TransferOption, TransferOutcome, WeightChange,
 }
 
 pub data Model { criteria: List<Criterion>, items: List<Item>, ties: Ties }
@@ -167,7 +167,7 @@ pub fn Model.find_transfer(
   wanted: Int,
   giver: Int,
   taker: Int,
-  step: Int = 1,
+  step: Int,
 ) -> TransferOutcome {
   if @position(item) <= wanted { return :already_there }
   if [giver, taker].any(column => @criteria[column].allowed_weights is :locked) { return :locked }
@@ -188,4 +188,23 @@ pub fn Model.find_transfer(
   }
 
   :impossible
+}
+
+// Lists the transfers of 1 point, then of 2 and so on, then the impossible, and then the locked.
+// The item mustn't be there already.
+pub fn Model.transfers(self, item: Int, wanted: Int, step: Int) -> List<TransferOption> {
+  all = @pairs().map(((giver, taker)) => TransferOption {
+    giver: @criteria[giver].name,
+    taker: @criteria[taker].name,
+    outcome: @find_transfer(item, wanted, giver, taker, step),
+  })
+
+  var helpful = List<TransferOption>()
+  for points in 1..=@criteria.sum(criterion => criterion.weight) {
+    helpful += all.filter(each => each.outcome is :transfer(found) and found.points == points)
+  }
+
+  helpful
+    + all.filter(each => each.outcome is :impossible)
+    + all.filter(each => each.outcome is :locked)
 }

@@ -1,9 +1,7 @@
-// Asking for transfers in round numbers.
-import whyrank { Criterion, Item, Ranking, TransferOption }
+// Asking for transfers in round numbers. find_transfer.tests checks steps against a model.
+import whyrank { Criterion, Item, Ranking }
 import ./answers { points_for, standings_of }
-import ./model { Model }
 import ./samples { plane, tender }
-import ./worlds { World }
 
 test "the points are rounded up to a multiple of the step" {
   expect "{tender().find_transfer("b", 1, "price", "quality", step: 5)}"
@@ -164,60 +162,4 @@ test "every other refusal comes before the step's" {
   expect ranking.transfers(item, 0, 0) fails :no_such_position(0)
   expect ranking.smallest_transfer("z", 0, 0) fails :unknown_item("z")
   expect ranking.smallest_transfer(item, 0, 0) fails :no_such_position(0)
-}
-
-type Extra = Int where 0 <= it <= 8
-
-// A World's largest weight, with the largest Extra.
-const heaviest_weight = 12
-
-// A World's own weights are too small to hold many steps.
-fn heavier(world: World, extra: [Extra; 3]) -> Model {
-  var model = world.model()
-  for column in 0..3 { model.criteria[column].weight += extra[column] }
-  model
-}
-
-test "each answer is the one that trying every multiple finds" (world: World, extra: [Extra; 3]) {
-  model = heavier(world, extra)
-  ranking = model.ranking()
-  for at, item in model.items {
-    for wanted in 1..=model.position(at) {
-      for (giver, taker) in model.pairs() {
-        (from, to) = (model.criteria[giver].name, model.criteria[taker].name)
-        for step in [1, 2, 3, 5] {
-          expect ranking.find_transfer(item.name, wanted, from, to, step)
-            == model.find_transfer(at, wanted, giver, taker, step)
-        }
-      }
-    }
-  }
-}
-
-test "the list and the smallest go by the model's rounded points" (
-  world: World,
-  extra: [Extra; 3],
-) {
-  (model, step) = (heavier(world, extra), each(2, 3))
-  ranking = model.ranking()
-  for at, item in model.items {
-    for wanted in 1..model.position(at) {
-      all = model.pairs().map(((giver, taker)) => TransferOption {
-        giver: model.criteria[giver].name,
-        taker: model.criteria[taker].name,
-        outcome: model.find_transfer(at, wanted, giver, taker, step),
-      })
-
-      helpful = List
-        .filled_by(heaviest_weight + 1, points => points)
-        .flat_map(
-          points => all.filter(each => each.outcome is :transfer(found) and found.points == points)
-        )
-      expected = helpful
-        + all.filter(each => each.outcome is :impossible)
-        + all.filter(each => each.outcome is :locked)
-      expect ranking.transfers(item.name, wanted, step) == expected
-      expect ranking.smallest_transfer(item.name, wanted, step) == expected[0].outcome
-    }
-  }
 }

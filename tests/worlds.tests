@@ -35,6 +35,15 @@ pub fn World.model(self) -> Model {
   Model { criteria, items, ties: @ties }
 }
 
+pub type Extra = Int where 0 <= it <= 8
+
+// A World's own weights are too small to hold many steps of a transfer.
+pub fn World.heavier_model(self, extra: [Extra; 3]) -> Model {
+  var model = @model()
+  for column in 0..3 { model.criteria[column].weight += extra[column] }
+  model
+}
+
 fn allowed(limit: Limit, offset: Int) -> Allowed {
   match limit {
     :free => :free
