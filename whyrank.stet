@@ -15,7 +15,7 @@ part src/explain, src/settings, src/limits, src/score_lines, src/sweep, src/rank
 part src/transfer, src/find_transfer, src/transfer_map
 part src/promises, src/transfer_promises
 part proofs/standings, proofs/score_lines, proofs/sweep, proofs/stretches, proofs/rank_map
-part proofs/winner, proofs/transfer_map
+part proofs/winner, proofs/transfer_map, proofs/promises
 
 import big { Integer }
 import json { Json }

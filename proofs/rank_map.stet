@@ -216,16 +216,6 @@ spec fn true_shift(lines: [ScoreLine], rival: Int, item: Int, ties: Ties, weight
     - Int(starts_ahead(lines, rival, item, ties))
 }
 
-proof fn a_gap_closes_once(gap: Int, rate: Int, tie: Ratio, weight: Ratio) {
-  require rate > 0, rate * tie.top == gap * tie.bottom
-
-  spec lead = rate * weight.top - gap * weight.bottom
-  claim (lead < 0) == weight.is_below(tie) and (lead == 0) == weight.equals(tie)
-
-  // The lead is the rate times the distance from the tie, so it has that distance's sign.
-  prove lead * tie.bottom == (weight.top * tie.bottom - tie.top * weight.bottom) * rate
-}
-
 proof fn shift_is_true(lines: [ScoreLine], meeting: Meeting, item: Int, ties: Ties, weight: Ratio) {
   require meeting.is_on(lines), meeting.rising == item or meeting.falling == item
   claim meeting.shift(item, ties, weight)

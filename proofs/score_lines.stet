@@ -1,4 +1,5 @@
-// Why each kind of score line gives true scores and positions.
+// Why each kind of score line gives true scores and positions, and how a lead changes along two
+// lines.
 part of whyrank
 
 proof fn score_is_bounded(criteria: [Criterion], attributes: [Int]) {
@@ -68,4 +69,30 @@ proof fn lines_give_split_position(ranking: Ranking, pair: Pair, lines: [ScoreLi
       line_gives_split_score(ranking, pair, lines, at, weight)
     }
   }
+}
+
+// A lead is `start` at weight 0, and grows at a rate. If it doesn't shrink, an item that's level or
+// ahead stays so as the weight rises.
+proof fn a_lead_lasts(start: Int, rate: Int, low: Ratio, high: Ratio) {
+  require not high.is_below(low)
+
+  spec early = start * low.bottom + rate * low.top
+  spec late = start * high.bottom + rate * high.top
+  claim if rate >= 0 and early >= 0 { late >= min(early, 1) }
+
+  if rate >= 0 {
+    scaling_keeps_order(low.top * high.bottom, high.top * low.bottom, rate)
+  }
+}
+
+// An item is `gap` behind at weight 0, and gains at a rate. It trails before the tie, and leads
+// after.
+proof fn a_gap_closes_once(gap: Int, rate: Int, tie: Ratio, weight: Ratio) {
+  require rate > 0, rate * tie.top == gap * tie.bottom
+
+  spec lead = rate * weight.top - gap * weight.bottom
+  claim (lead < 0) == weight.is_below(tie) and (lead == 0) == weight.equals(tie)
+
+  // The lead is the rate times the distance from the tie, so it has that distance's sign.
+  prove lead * tie.bottom == (weight.top * tie.bottom - tie.top * weight.bottom) * rate
 }

@@ -1,4 +1,5 @@
-// Why adding a stretch to a rank map changes what it says from that weight on, and nowhere else.
+// Facts about the stretches of any rank map, and why adding one changes what the map says from that
+// weight on, and nowhere else.
 part of whyrank
 
 spec fn all_start_before(map: [Stretch], bound: Bound) -> Bool {
@@ -33,6 +34,23 @@ spec fn is_extended(before: [Stretch], after: [Stretch], from: Bound, position: 
 
 proof fn earlier_has_begun(earlier: Bound, later: Bound, weight: Ratio) {
   claim if earlier.starts_before(later) and later.has_begun(weight) { earlier.has_begun(weight) }
+}
+
+proof fn stays_begun(bound: Bound, low: Ratio, high: Ratio) {
+  claim if bound.has_begun(low) and not high.is_below(low) { bound.has_begun(high) }
+}
+
+proof fn earlier_stretches_have_begun(map: [Stretch], at: Int, weight: Ratio) {
+  require is_tidy(map), 0 <= at < map.size, map[at].weights.from.has_begun(weight)
+  claim every earlier in 0..=at { map[earlier].weights.from.has_begun(weight) }
+
+  if at > 0 { earlier_stretches_have_begun(map, at - 1, weight) }
+}
+
+proof fn positions_split(map: [Stretch], at: Int, weight: Ratio) {
+  require 0 <= at <= map.size
+  claim positions_at(map, weight)
+    == positions_at(map[..at], weight) + positions_at(map[at..], weight)
 }
 
 proof fn last_adds_its_position(map: [Stretch], weight: Ratio) {

@@ -1,10 +1,6 @@
 // Why a giver and taker's map can be cut off at the sum of their weights.
 part of whyrank
 
-proof fn stays_begun(bound: Bound, low: Ratio, high: Ratio) {
-  claim if bound.has_begun(low) and not high.is_below(low) { bound.has_begun(high) }
-}
-
 // A weight above `end` is in no stretch before the one that has `end`. Any other is in none after.
 proof fn stretches_keep_to_their_side(map: [Stretch], last: Int, end: Ratio, weight: Ratio) {
   require is_tidy(map), 0 <= last < map.size, map[last].weights.covers(end)
@@ -43,12 +39,6 @@ spec fn is_cut(before: [Stretch], after: [Stretch], last: Int, end: Ratio) -> Bo
 proof fn cutting_stays_tidy(before: [Stretch], after: [Stretch], last: Int, end: Ratio) {
   require is_tidy(before), is_cut(before, after, last, end)
   claim is_tidy_up_to(after, end)
-}
-
-proof fn positions_split(map: [Stretch], at: Int, weight: Ratio) {
-  require 0 <= at <= map.size
-  claim positions_at(map, weight)
-    == positions_at(map[..at], weight) + positions_at(map[at..], weight)
 }
 
 proof fn cutting_keeps_the_rest(

@@ -43,20 +43,6 @@ spec fn mediant(low: Ratio, high: Ratio) -> Ratio {
   Ratio { top: low.top + high.top, bottom: low.bottom + high.bottom }
 }
 
-// A lead is `start` at weight 0, and grows at a rate. If it doesn't shrink, an item that's level or
-// ahead stays so as the weight rises.
-proof fn a_lead_lasts(start: Int, rate: Int, low: Ratio, high: Ratio) {
-  require not high.is_below(low)
-
-  spec early = start * low.bottom + rate * low.top
-  spec late = start * high.bottom + rate * high.top
-  claim if rate >= 0 and early >= 0 { late >= min(early, 1) }
-
-  if rate >= 0 {
-    scaling_keeps_order(low.top * high.bottom, high.top * low.bottom, rate)
-  }
-}
-
 proof fn wins_in_between(
   lines: [ScoreLine],
   item: Int,
@@ -77,13 +63,6 @@ proof fn wins_in_between(
     a_lead_lasts(start, rate, low, middle)
     a_lead_lasts(-start, -rate, middle, high)
   }
-}
-
-proof fn earlier_stretches_have_begun(map: [Stretch], at: Int, weight: Ratio) {
-  require is_tidy(map), 0 <= at < map.size, map[at].weights.from.has_begun(weight)
-  claim every earlier in 0..=at { map[earlier].weights.from.has_begun(weight) }
-
-  if at > 0 { earlier_stretches_have_begun(map, at - 1, weight) }
 }
 
 // A weight that's in the stretch, if that has an end.

@@ -1,5 +1,5 @@
 // What a caller can count on of transfers, in terms of the calls that they'd make. This file is
-// only for proofs.
+// only for proofs, and its lemmas are in proofs/.
 part of whyrank
 
 pub proof fn a_transfer_keeps_the_total(ranking: Ranking, giver: Str, taker: Str, points: Int) {
@@ -148,47 +148,4 @@ pub proof fn the_transfer_map_comes_true(
   }
 
   transfer_prediction_holds(ranking, item, giver, taker, points)
-}
-
-// Positions after a transfer are predicted from straight lines. This shows that scoring afresh
-// agrees.
-proof fn transfer_prediction_holds(
-  ranking: Ranking,
-  item: Str,
-  giver: Str,
-  taker: Str,
-  points: Int,
-) {
-  require is_name(item), is_name(giver), is_name(taker), is_int(points)
-  claim if ranking.with_transfer(giver, taker, points) returns changed {
-    (changed.item_index(item) succeeds) == (ranking.item_index(item) succeeds)
-      and if ranking.item_index(item) returns at {
-        changed.item_index(item) == at
-          and changed.exact_position(at)
-            == ranking.position_after_transfer(ranking.pair(giver, taker), points, at)
-      }
-  }
-
-  if ranking.with_transfer(giver, taker, points) returns changed {
-    pair = ranking.pair(giver, taker)
-    weight = whole(ranking.criteria[pair.taker].weight + points)
-    prove every at in 0..ranking.items.size {
-      exact_score(changed.criteria, changed.items[at].attributes)
-        == ranking.split_score(at, pair, weight)
-    } by {
-      split_score_is_true(ranking, changed, pair, points, at)
-    }
-  }
-}
-
-proof fn split_score_is_true(ranking: Ranking, changed: Ranking, pair: Pair, points: Int, at: Int) {
-  require ranking.is_pair(pair), ranking.becomes_by_transfer(changed, pair, points)
-  require 0 <= at < ranking.items.size
-  claim exact_score(changed.criteria, changed.items[at].attributes)
-    == ranking.split_score(at, pair, whole(ranking.criteria[pair.taker].weight + points))
-
-  attributes = ranking.items[at].attributes
-  halfway = ranking.criteria.with_item_at(pair.giver, changed.criteria[pair.giver])
-  one_term_differs(ranking.criteria, attributes, halfway, attributes, pair.giver)
-  one_term_differs(halfway, attributes, changed.criteria, attributes, pair.taker)
 }
