@@ -11,12 +11,9 @@ pub spec fn is_int(number: Int) -> Bool { Int.min_value() <= number <= Int.max_v
 pub proof fn a_suggestion_works(ranking: Ranking, item: Str, wanted: Int, setting: Setting) {
   require is_name(item), is_int(wanted)
   claim if ranking.adjust(item, wanted, setting) returns :change(change) {
-    change.position <= wanted and ranking.with_value(change.setting, change.to) succeeds
-  }
-
-  claim if ranking.adjust(item, wanted, setting) returns :change(change)
-      and ranking.with_value(change.setting, change.to) returns changed {
-    changed.position(item) == change.position
+    change.position <= wanted
+      and ranking.with_value(change.setting, change.to) returns changed
+      and changed.position(item) == change.position
   }
 
   if ranking.adjust(item, wanted, setting) returns :change(change) {
@@ -27,12 +24,9 @@ pub proof fn a_suggestion_works(ranking: Ranking, item: Str, wanted: Int, settin
 pub proof fn the_smallest_change_works(ranking: Ranking, item: Str, wanted: Int) {
   require is_name(item), is_int(wanted)
   claim if ranking.smallest_change(item, wanted) returns :change(change) {
-    change.position <= wanted and ranking.with_value(change.setting, change.to) succeeds
-  }
-
-  claim if ranking.smallest_change(item, wanted) returns :change(change)
-      and ranking.with_value(change.setting, change.to) returns changed {
-    changed.position(item) == change.position
+    change.position <= wanted
+      and ranking.with_value(change.setting, change.to) returns changed
+      and changed.position(item) == change.position
   }
 
   if ranking.smallest_change(item, wanted) returns :change(change) {
