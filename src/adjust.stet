@@ -134,8 +134,8 @@ fn Ranking.outcome(self, item: Size, wanted: Int, dial: Dial) -> Outcome {
   from = @current(slot)
   lines = @score_lines(slot)
   proof lines_give_position_if(self, slot, lines, item)
-  leads = leads_over(lines, item, @ties)
-  found = search.nearest(leads, values, from, wanted - 1) else return :impossible
+  margins = margins_over(lines, item, @ties)
+  found = search.nearest(margins, values, from, wanted - 1) else return :impossible
 
   :change(Change { setting: @setting(slot), from, to: found.value, position: found.ahead + 1 })
 }

@@ -149,9 +149,9 @@ fn Ranking.transfer_outcome(
   weights = search.Interval { low: taker.weight + fewest, high: taker.weight + most }
   lines = @transfer_lines(pair)
   proof lines_give_split_position(self, pair, lines, item)
-  leads = leads_over(lines, item, @ties)
+  margins = margins_over(lines, item, @ties)
   found =
-    search.first_in_steps(leads, weights, taker.weight, step, wanted - 1) else return :impossible
+    search.first_in_steps(margins, weights, taker.weight, step, wanted - 1) else return :impossible
 
   points = found.value - taker.weight
   :transfer(Transfer {

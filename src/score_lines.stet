@@ -61,27 +61,27 @@ fn Ranking.score_without(self, item: Size, share: i128) -> Integer {
   @scores[item].sub(Integer.from_i128(share))
 }
 
-// Returns each item's lead over this one, as their scores follow these lines. Scores are whole
+// Returns each item's margin over this one, as their scores follow these lines. Scores are whole
 // numbers, so winning a tie is worth the same as one more point.
-fn leads_over(lines: [ScoreLine], item: Size, ties: Ties) -> List<search.Lead> {
+fn margins_over(lines: [ScoreLine], item: Size, ties: Ties) -> List<search.Margin> {
   proved require item < lines.size
   claim every value: Int {
     search.ahead_at(result, value) + 1 == position_on(lines, item, ties, whole(value))
   }
 
   ours = lines[item]
-  var leads = List<search.Lead>()
+  var margins = List<search.Margin>()
   for rival, theirs in lines {
     invariant every value: Int {
-      search.ahead_at(leads, value)
+      search.ahead_at(margins, value)
         == range_list(0, rival).count(other => outranks_on(lines, other, item, ties, whole(value)))
     }
 
     intercept = theirs.intercept.sub(ours.intercept).add_int(Int(ties.favors(rival, item)))
-    leads.push(search.Lead { intercept, slope: theirs.slope - ours.slope })
+    margins.push(search.Margin { intercept, slope: theirs.slope - ours.slope })
   }
 
-  leads
+  margins
 }
 
 // The claims about lines are written in these terms.

@@ -10,17 +10,17 @@ import big { Integer }
 // Both ends are included.
 pub data Interval { low: Int, high: Int } where low <= high
 
-// A rival is ahead at the values where `intercept + slope * value` is positive.
-pub data Lead { intercept: Integer, slope: i128 }
+// A rival's margin is `intercept + slope * value`, and it's ahead wherever that's positive.
+pub data Margin { intercept: Integer, slope: i128 }
 
 pub data Found { value: Int, ahead: Int }
 
-pub spec fn Lead.is_positive_at(self, value: Int) -> Bool {
+pub spec fn Margin.is_positive_at(self, value: Int) -> Bool {
   @intercept.value() + @slope * value > 0
 }
 
-pub spec fn ahead_at(leads: [Lead], value: Int) -> Int {
-  leads.count(lead => lead.is_positive_at(value))
+pub spec fn ahead_at(margins: [Margin], value: Int) -> Int {
+  margins.count(margin => margin.is_positive_at(value))
 }
 
 pub spec fn gap(a: Int, b: Int) -> Int { max(a - b, b - a) }
@@ -29,48 +29,56 @@ pub spec fn is_multiple(number: Int, step: Int) -> Bool { step >= 1 and number %
 
 // Returns the value within the limits that's nearest to `start` and has at most `room` rivals
 // ahead. Of two that are equally near, it's the lower.
-pub fn nearest(leads: [Lead], limits: Interval, start: Int, room: Int) -> Found? {
+pub fn nearest(margins: [Margin], limits: Interval, start: Int, room: Int) -> Found? {
   claim if result is some(found) {
-    limits.has(found.value) and found.ahead == ahead_at(leads, found.value) and found.ahead <= room
+    limits.has(found.value)
+      and found.ahead == ahead_at(margins, found.value)
+      and found.ahead <= room
   }
 
   claim every value: Int {
-    if limits.has(value) and ahead_at(leads, value) <= room {
+    if limits.has(value) and ahead_at(margins, value) <= room {
       result is some(found) and gap(found.value, start) <= gap(value, start)
     }
   }
 
-  nearest_with_room(intervals_ahead(leads, limits), limits, start, room)
+  nearest_with_room(intervals_ahead(margins, limits), limits, start, room)
 }
 
 // Returns the first value within the limits that's a whole number of steps above `start`, and has
 // at most `room` rivals ahead. Rounding up the nearest value wouldn't do, since another rival may
 // be ahead by then. So this searches over the number of steps.
-pub fn first_in_steps(leads: [Lead], limits: Interval, start: Int, step: Int, room: Int) -> Found? {
+pub fn first_in_steps(
+  margins: [Margin],
+  limits: Interval,
+  start: Int,
+  step: Int,
+  room: Int,
+) -> Found? {
   proved require 0 <= start <= limits.low and step >= 1
   claim if result is some(found) {
     limits.has(found.value)
       and is_multiple(found.value - start, step)
-      and found.ahead == ahead_at(leads, found.value)
+      and found.ahead == ahead_at(margins, found.value)
       and found.ahead <= room
   }
 
   claim every value: Int {
-    if limits.has(value) and is_multiple(value - start, step) and ahead_at(leads, value) <= room {
+    if limits.has(value) and is_multiple(value - start, step) and ahead_at(margins, value) <= room {
       result is some(found) and found.value <= value
     }
   }
 
   counts = try limits.in_steps(start, step)
   var intervals = List<Interval>()
-  for at, lead in leads {
+  for at, margin in margins {
     invariant every count: Int {
       if counts.has(count) {
-        holding(intervals, count) == ahead_at(leads[..at], start + count * step)
+        holding(intervals, count) == ahead_at(margins[..at], start + count * step)
       }
     }
 
-    values = lead.positive_within(limits) else continue
+    values = margin.positive_within(limits) else continue
     if values.in_steps(start, step) is some(interval) { intervals.push(interval) }
   }
 
@@ -78,7 +86,7 @@ pub fn first_in_steps(leads: [Lead], limits: Interval, start: Int, step: Int, ro
 
   // Each value that works is some number of steps, which the search has covered.
   prove every value: Int {
-    if limits.has(value) and is_multiple(value - start, step) and ahead_at(leads, value) <= room {
+    if limits.has(value) and is_multiple(value - start, step) and ahead_at(margins, value) <= room {
       fewest is some(found) and start + found.value * step <= value
     }
   } by {
@@ -189,21 +197,21 @@ fn candidates(intervals: [Interval], limits: Interval, first: Int) -> List<Int> 
   values
 }
 
-fn intervals_ahead(leads: [Lead], limits: Interval) -> List<Interval> {
+fn intervals_ahead(margins: [Margin], limits: Interval) -> List<Interval> {
   claim every value: Int {
-    if limits.has(value) { holding(result, value) == ahead_at(leads, value) }
+    if limits.has(value) { holding(result, value) == ahead_at(margins, value) }
   }
 
   var intervals = List<Interval>()
-  for lead in leads {
-    if lead.positive_within(limits) is some(interval) { intervals.push(interval) }
+  for margin in margins {
+    if margin.positive_within(limits) is some(interval) { intervals.push(interval) }
   }
 
   intervals
 }
 
 // Returns the values within the limits at which the rival is ahead, or none if there aren't any.
-fn Lead.positive_within(self, limits: Interval) -> Interval? {
+fn Margin.positive_within(self, limits: Interval) -> Interval? {
   claim never panics except ["deep recursion"]
   claim every value: Int {
     (result is some(interval) and interval.has(value))
@@ -214,25 +222,25 @@ fn Lead.positive_within(self, limits: Interval) -> Interval? {
     (false, false) => none
     (true, true) => limits
     (true, false) => {
-      high = @last_positive()
+      high = @positive_edge()
       Interval { low: limits.low, high }
     }
     (false, true) => {
-      low = @last_positive()
+      low = @positive_edge()
       Interval { low, high: limits.high }
     }
   }
 }
 
-fn Lead.at(self, value: Int) -> Integer {
+fn Margin.at(self, value: Int) -> Integer {
   claim result.value() == @intercept.value() + @slope * value
 
   @intercept.add(Integer.from_i128(@slope).mul_int(value))
 }
 
-// Returns the last value at which the lead is positive, going in the direction that it shrinks. The
+// Returns the first value at which a rising margin is positive, or the last for a falling one. The
 // caller has seen it change sign between two Ints.
-fn Lead.last_positive(self) -> Int {
+fn Margin.positive_edge(self) -> Int {
   proved require @is_positive_at(Int.min_value()) != @is_positive_at(Int.max_value())
   claim never panics except ["deep recursion"]
   claim every value: Int {
@@ -240,13 +248,14 @@ fn Lead.last_positive(self) -> Int {
   }
 
   rate = Integer.from_i128(@slope).abs()
-  division = @intercept.sub_int(1).div_rem_floor(rate) else panic("a lead that changes has a slope")
-  last = if @slope < 0 { division.quotient } else { division.quotient.neg() }
+  division =
+    @intercept.sub_int(1).div_rem_floor(rate) else panic("a margin that changes has a slope")
+  edge = if @slope < 0 { division.quotient } else { division.quotient.neg() }
   prove every value: Int {
-    @is_positive_at(value) == if @slope < 0 { value <= last.value() } else { value >= last.value() }
+    @is_positive_at(value) == if @slope < 0 { value <= edge.value() } else { value >= edge.value() }
   }
 
-  last.to_int() else panic("the lead ends between two Ints")
+  edge.to_int() else panic("the margin changes sign between two Ints")
 }
 
 spec fn holding(intervals: [Interval], value: Int) -> Int {
