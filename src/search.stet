@@ -1,9 +1,11 @@
-// Finds the whole number, nearest to a given one, at which few enough rivals are ahead.
+// Finds a whole number at which few enough rivals are ahead: the nearest to a given one, or the
+// first that's a whole number of steps above it.
 //
 // Moving a weight can pass one rival and let another through, so the number that are ahead rises
 // and falls, and a binary search over the values would miss answers. But each rival is ahead on one
-// interval, so the answer is at the start or just outside one of those. That takes n log n steps
-// for n rivals, however wide the limits are.
+// interval, so the answer is at the start or just outside one of those. That takes n log n time
+// for n rivals, however wide the limits are. A search in steps is the same search, once the
+// intervals are measured in steps.
 
 import big { Integer }
 
@@ -70,18 +72,7 @@ pub fn first_in_steps(
   }
 
   counts = try limits.in_steps(start, step)
-  var intervals = List<Interval>()
-  for at, margin in margins {
-    invariant every count: Int {
-      if counts.has(count) {
-        holding(intervals, count) == ahead_at(margins[..at], start + count * step)
-      }
-    }
-
-    values = margin.positive_within(limits) else continue
-    if values.in_steps(start, step) is some(interval) { intervals.push(interval) }
-  }
-
+  intervals = all_in_steps(intervals_ahead(margins, limits), start, step)
   fewest = nearest_with_room(intervals, counts, 0, room)
 
   // Each value that works is some number of steps, which the search has covered.
@@ -98,7 +89,7 @@ pub fn first_in_steps(
   Found { ..found, value: start + found.value * step }
 }
 
-// Does the work of `nearest`, given the interval on which each rival is ahead.
+// Does the work of both searches, given the interval on which each rival is ahead.
 fn nearest_with_room(intervals: [Interval], limits: Interval, start: Int, room: Int) -> Found? {
   claim if result is some(found) {
     limits.has(found.value)
@@ -153,6 +144,25 @@ pub fn distance(a: Int, b: Int) -> i128 { (i128(a) - b).abs() }
 
 pub fn Interval.has(self, value: Int) -> Bool { @low <= value <= @high }
 
+// Returns the same intervals, measured in steps from `start`, without those that no step lands in.
+fn all_in_steps(intervals: [Interval], start: Int, step: Int) -> List<Interval> {
+  proved require 0 <= start and step >= 1 and every interval in intervals { start <= interval.low }
+  claim every count: Int {
+    holding(result, count) == holding(intervals, start + count * step)
+  }
+
+  var measured = List<Interval>()
+  for at, interval in intervals {
+    invariant every count: Int {
+      holding(measured, count) == holding(intervals[..at], start + count * step)
+    }
+
+    if interval.in_steps(start, step) is some(counts) { measured.push(counts) }
+  }
+
+  measured
+}
+
 // Returns the numbers of steps from `start` that land in this interval, or none if they all miss.
 fn Interval.in_steps(self, start: Int, step: Int) -> Interval? {
   proved require 0 <= start <= @low and step >= 1
@@ -197,7 +207,9 @@ fn candidates(intervals: [Interval], limits: Interval, first: Int) -> List<Int> 
   values
 }
 
+// Returns the interval on which each rival is ahead, for those that are anywhere within the limits.
 fn intervals_ahead(margins: [Margin], limits: Interval) -> List<Interval> {
+  claim every interval in result { limits.low <= interval.low }
   claim every value: Int {
     if limits.has(value) { holding(result, value) == ahead_at(margins, value) }
   }
