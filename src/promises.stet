@@ -135,6 +135,16 @@ pub proof fn the_rank_map_comes_true(ranking: Ranking, item: Str, criterion: Tex
     positions_at(map, whole(weight)) == [changed.position(item)]
   }
 
+  // This follows, but a caller's proof would need a long search to find it.
+  claim if ranking.rank_map(item, criterion) returns map
+      and ranking.with_value(:weight(criterion), weight) returns changed {
+    every stretch in map {
+      if stretch.weights.covers(Fraction(weight).value()) {
+        stretch.position == changed.position(item)
+      }
+    }
+  }
+
   prediction_holds(ranking, item, :weight(criterion), weight)
   if ranking.item_index(item) returns at and ranking.criterion_index(criterion) returns column {
     whole_weights_agree(ranking, at, column, weight)
