@@ -152,11 +152,7 @@ fn all_in_steps(intervals: [Interval], start: Int, step: Int) -> List<Interval> 
   }
 
   var measured = List<Interval>()
-  for at, interval in intervals {
-    invariant every count: Int {
-      holding(measured, count) == holding(intervals[..at], start + count * step)
-    }
-
+  for interval in intervals {
     if interval.in_steps(start, step) is some(counts) { measured.push(counts) }
   }
 

@@ -13,9 +13,10 @@ pub fn moved(ranking: Ranking, giver: Str, taker: Str, points: Int) -> Ranking {
     }
   }
 
+  // The prover can do without this, but citing it is the test.
   proof whyrank.a_transfer_keeps_the_total(ranking, giver, taker, points)
 
-  // The prover can do without this, but citing it is the test.
+  // The same goes for this.
   proof whyrank.a_transfer_breaks_no_rule(ranking, giver, taker, points)
   ranking.with_transfer(giver, taker, points)
 }
