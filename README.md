@@ -175,7 +175,7 @@ however large the numbers are, and whatever a transfer's step. But `crossings` l
 of items, and `transfers` and `smallest_transfer` take time and memory for every pair of criteria.
 
 With a million items and ten criteria, `explain` and `rank_map` took about 1 second, `adjustments`
-about 7, `find_transfer` 0.5, `transfer_rank_map` 2.5 and `smallest_transfer` about 40. `crossings`
+about 13, `find_transfer` 0.5, `transfer_rank_map` 2.5 and `smallest_transfer` about 40. `crossings`
 took half a second for a thousand items. Its list has no limit, and 3,000 items that all cross take
 about 1.4 GB. With three items and a thousand criteria, `transfers` took 1 second and 200 MB.
 
